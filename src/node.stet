@@ -1,0 +1,116 @@
+// The rules that an honest node follows. It has no clock or network: its caller picks its peers,
+// carries its messages and tells it when a poll has run out of time.
+import ./belief { Belief, Count, PollResult }
+import ./poll { Answer, NodeId, Poll, Proposal, Receipt }
+
+// The quorum is a majority of the sample, so at most one proposal can reach it.
+pub data Rules { sample_size: Count, quorum: Count, streak_to_decide: Count }
+  where sample_size / 2 < quorum <= sample_size
+
+pub type Node {
+  pub readonly rules: Rules,
+  pub readonly belief: Belief,
+  pub readonly polls_started: Size = 0,
+  pub readonly open_poll: Poll? = none,
+}
+  claim @belief.streak_to_decide == @rules.streak_to_decide
+
+  // Only the latest poll can be open, and each earlier one has had exactly one result.
+  claim @belief.history.size == @polls_started - Int(@open_poll is not none)
+  claim if @open_poll is some(poll) {
+    poll.number == @polls_started
+      and poll.asked.size == @rules.sample_size
+      and @belief.decision is none
+  }
+
+  // A poll doesn't stay open once it has a winner.
+  claim if @open_poll is some(poll) {
+    every proposal: Proposal { poll.backers(proposal) < @rules.quorum }
+  }
+
+  // No poll's number is used again.
+  claim every method { @polls_started >= old @polls_started }
+
+  // A node never changes its decision.
+  claim every method {
+    old @belief.decision is none or @belief.decision == old @belief.decision
+  }
+
+pub fn Node.new(rules: Rules, preference: Proposal) -> Node {
+  Node { rules, belief: Belief.new(preference, rules.streak_to_decide) }
+}
+
+// What this node tells a peer that polls it.
+pub fn Node.preference(self) -> Proposal {
+  claim if @belief.decision is some(decided) { result == decided }
+
+  @belief.preference
+}
+
+pub fn Node.needs_poll(self) -> Bool { @belief.decision is none and @open_poll is none }
+
+// Returns the new poll's number, which each answer has to quote.
+pub fn Node.start_poll(edit self, take peers: Set<NodeId>) -> Int {
+  require @needs_poll(), peers.size == @rules.sample_size
+  claim result == @polls_started and result == old @polls_started + 1
+  claim @open_poll is some(poll) and poll.asked == old peers and poll.answers.is_empty()
+  claim identical(@belief, old @belief)
+
+  @polls_started += 1
+  @open_poll = Poll.new(@polls_started, peers)
+  @polls_started
+}
+
+// The answer is for this poll, from a peer that was asked and hasn't answered yet.
+spec fn is_awaited(poll: Poll, answer: Answer) -> Bool {
+  answer.poll_number == poll.number
+    and poll.asked.has(answer.peer)
+    and not poll.answers.has(answer.peer)
+}
+
+// A poll is won as soon as a proposal has a quorum, and fails if all have answered without one.
+pub fn Node.receive(edit self, answer: Answer) -> Receipt {
+  claim (result is :counted) == (old @open_poll is some(poll) and is_awaited(poll, answer))
+  claim if result is not :counted { identical(self, old self) }
+
+  // An answer to a poll that has a result never counts.
+  claim if answer.poll_number <= old @belief.history.size { result is :stale }
+
+  claim if result is :counted and old @open_poll is some(poll) {
+    if poll.backers(answer.proposal) + 1 == @rules.quorum {
+      @belief.history == old @belief.history + [:won(answer.proposal)]
+    } else if poll.answers.size + 1 == @rules.sample_size {
+      @belief.history == old @belief.history + [:failed] and @belief.streak == 0
+    } else {
+      identical(@belief, old @belief)
+    }
+  }
+
+  edit poll = @open_poll else return :stale
+  receipt = poll.record(answer)
+  if receipt is not :counted { return receipt }
+
+  if poll.votes_for(answer.proposal) >= @rules.quorum {
+    @belief.record(:won(answer.proposal))
+    @open_poll = none
+  } else if poll.has_every_answer() {
+    @belief.record(:failed)
+    @open_poll = none
+  }
+
+  :counted
+}
+
+// Fails that poll, unless it has already ended.
+pub fn Node.time_out(edit self, poll_number: Int) {
+  claim if old @open_poll is some(poll) and poll.number == poll_number {
+    @belief.history == old @belief.history + [:failed] and @belief.streak == 0
+  } else {
+    identical(self, old self)
+  }
+
+  if @open_poll is some(poll) and poll.number == poll_number {
+    @belief.record(:failed)
+    @open_poll = none
+  }
+}
