@@ -1,0 +1,73 @@
+// How a run ended, and whether its honest nodes agreed.
+import ./network { Traffic }
+import ./poll { NodeId, Proposal }
+
+pub data Decision { proposal: Proposal, time: Duration }
+
+// What became of one honest node.
+pub data Fate { started_with: Proposal, polls_started: Int, decision: Decision? }
+
+// The answers that reached honest nodes.
+pub data AnswerCounts { counted: Int = 0, stale: Int = 0, repeated: Int = 0 }
+
+pub data Outcome {
+  seed: Int,
+  fates: List<Fate>,  // An honest node's id is its position here.
+  traffic: Traffic = Traffic {},
+  answers: AnswerCounts = AnswerCounts {},
+}
+
+pub spec fn Outcome.has_decided(self, node: Int, proposal: Proposal) -> Bool {
+  0 <= node < @fates.size
+    and @fates[node].decision is some(decision)
+    and decision.proposal == proposal
+}
+
+// Each proposal that was decided, with the nodes that decided it.
+pub fn Outcome.camps(self) -> Map<Proposal, List<NodeId>> {
+  claim every proposal: Proposal, node: NodeId {
+    (result.get(proposal) is some(members) and members.has(node)) == @has_decided(node, proposal)
+  }
+
+  claim every _, members in result { members.size > 0 }
+
+  var camps = Map<Proposal, List<NodeId>>()
+  for node, fate in @fates {
+    invariant every proposal: Proposal, earlier: NodeId {
+      (camps.get(proposal) is some(members) and members.has(earlier))
+        == (earlier < node and @has_decided(earlier, proposal))
+    }
+
+    if fate.decision is some(decision) { camps.get_or_insert(decision.proposal, []).push(node) }
+  }
+
+  camps
+}
+
+pub fn Outcome.has_disagreement(self) -> Bool {
+  claim result == any one in @fates {
+    any other in @fates {
+      one.decision is some(a) and other.decision is some(b) and a.proposal != b.proposal
+    }
+  }
+
+  decisions = @decisions()
+  decisions.any(decision => decision.proposal != decisions[0].proposal)
+}
+
+pub fn Outcome.has_stalled(self) -> Bool { @fates.any(fate => fate.decision is none) }
+pub fn Outcome.has_agreed(self) -> Bool { not @has_stalled() and not @has_disagreement() }
+pub fn Outcome.decisions(self) -> List<Decision> { @fates.filter_map(fate => fate.decision) }
+
+pub fn Outcome.undecided(self) -> List<NodeId> {
+  claim every node: NodeId {
+    result.has(node) == (node < @fates.size and @fates[node].decision is none)
+  }
+
+  var undecided = List<NodeId>()
+  for node, fate in @fates {
+    if fate.decision is none { undecided.push(node) }
+  }
+
+  undecided
+}
