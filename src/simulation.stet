@@ -1,0 +1,153 @@
+// One seeded run: honest nodes and liars, on a simulated network.
+import random { Rng }
+import ./liars { Liars, Query, Support, Tactic }
+import ./network { Conditions, Network, Wait }
+import ./node { Node, Rules }
+import ./outcome { AnswerCounts, Decision, Fate, Outcome }
+import ./poll { Answer, NodeId, Proposal }
+import ./sampling
+
+// For each proposal, its share of the honest nodes at the start.
+pub type Shares = List<u32> where it.size >= 2 and it.any(share => share > 0)
+
+// The honest nodes have the lowest ids, and the liars have the rest.
+pub data Setup {
+  node_count: Size,
+  liar_count: Size,
+  tactic: Tactic,
+  shares: Shares,
+  rules: Rules,
+  conditions: Conditions,
+  poll_timeout: Wait,
+  time_limit: Wait,
+} where liar_count < node_count, rules.sample_size < node_count
+
+pub fn Setup.honest_count(self) -> Size { @node_count - @liar_count }
+
+// Divides the honest nodes by the shares. Each running total is rounded down.
+pub fn Setup.starting_support(self) -> Support {
+  total = @shares.sum(share => i128(share))
+  var support = List<Int>(), shares_so_far = i128(0), nodes_so_far = 0
+  for share in @shares {
+    shares_so_far += share
+    nodes = Int(shares_so_far * @honest_count() / total)
+    support.push(nodes - nodes_so_far)
+    nodes_so_far = nodes
+  }
+
+  support
+}
+
+type Event = query(Query) | answer(asker: NodeId, Answer) | timeout(asker: NodeId, poll_number: Int)
+type Participant { node: Node, started_with: Proposal, last_poll_ended: Duration = 0s }
+
+fn Participant.fate(self) -> Fate {
+  claim result.decision?.proposal == @node.belief.decision
+
+  decision = @node.belief.decision.map(proposal => Decision { proposal, time: @last_poll_ended })
+  Fate { started_with: @started_with, polls_started: @node.polls_started, decision }
+}
+
+type Simulation {
+  setup: Setup,
+  honest: List<Participant>,
+  liars: Liars,
+  network: Network<Event>,
+  sampling_rng: Rng,
+  support: Support,
+  undecided_count: Int,
+  answers: AnswerCounts = AnswerCounts {},
+}
+
+// Runs until every honest node has decided, or the time limit has passed.
+pub fn run(setup: Setup, seed: Int) -> Outcome uses nothing {
+  var simulation = Simulation.new(setup, seed)
+  while simulation.step() {}
+  Outcome {
+    seed,
+    fates: simulation.honest.map(participant => participant.fate()),
+    traffic: simulation.network.traffic,
+    answers: simulation.answers,
+  }
+}
+
+// Every honest node starts its first poll at time zero.
+fn Simulation.new(setup: Setup, seed: Int) -> Simulation {
+  support = setup.starting_support()
+  var honest = List<Participant>()
+  for proposal, count in support {
+    honest.grow_by(count, Participant {
+      node: Node.new(setup.rules, proposal),
+      started_with: proposal,
+    })
+  }
+
+  var simulation = Simulation {
+    setup,
+    honest,
+    liars: Liars { tactic: setup.tactic, quorum: setup.rules.quorum, rng: random.stream(seed, 0) },
+    network: Network.new<Event>(setup.conditions, random.stream(seed, 1)),
+    sampling_rng: random.stream(seed, 2),
+    support,
+    undecided_count: setup.honest_count(),
+  }
+
+  for id in 0..setup.honest_count() { simulation.start_poll(id) }
+  simulation
+}
+
+// Handles the next event, or returns false if the run is over.
+fn Simulation.step(edit self) -> Bool {
+  if @undecided_count == 0 { return false }
+  event = @network.next_event(@setup.time_limit) else return false
+  match event {
+    :query(query) => @answer_query(query)
+    :answer(asker, answer) => @deliver_answer(asker, answer)
+    :timeout(asker, poll_number) => @update_node(asker, (edit node) => node.time_out(poll_number))
+  }
+
+  true
+}
+
+fn Simulation.start_poll(edit self, asker: NodeId) {
+  edit node = @honest[asker].node
+  peers = sampling.pick_peers(edit @sampling_rng, asker, @setup.node_count, node.rules.sample_size)
+  poll_number = node.start_poll(peers)
+  @network.schedule(@setup.poll_timeout, :timeout(asker, poll_number))
+  for peer in peers {
+    @network.send(:query(Query { poll_number, asker, peer, preference: node.preference() }))
+  }
+}
+
+fn Simulation.answer_query(edit self, query: Query) {
+  if @honest.get(query.peer) is some(peer) {
+    @network.send(:answer(query.asker, query.answer(peer.node.preference())))
+  } else {
+    for lie in @liars.answers_to(query, @support) { @network.send(:answer(query.asker, lie)) }
+  }
+}
+
+fn Simulation.deliver_answer(edit self, asker: NodeId, answer: Answer) {
+  match @update_node(asker, (edit node) => node.receive(answer)) {
+    :counted => @answers.counted += 1
+    :stale => @answers.stale += 1
+    :repeated => @answers.repeated += 1
+    :unasked => panic("only a peer that was asked can answer, even if it lies")
+  }
+}
+
+// Passes an event to a node. If that ends its poll without a decision, the next starts at once.
+fn Simulation.update_node<R: Plain>(edit self, id: NodeId, update: fn(edit Node) -> R) -> R {
+  edit participant = @honest[id]
+  was_polling = participant.node.open_poll is not none
+  preference_before = participant.node.preference()
+  reply = update(edit participant.node)
+  if was_polling and participant.node.open_poll is none {
+    participant.last_poll_ended = @network.now
+    @support[preference_before] -= 1
+    @support[participant.node.preference()] += 1
+    if participant.node.needs_poll() { @start_poll(id) } else { @undecided_count -= 1 }
+  }
+
+  reply
+}

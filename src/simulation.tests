@@ -1,0 +1,119 @@
+import ./network { Traffic }
+
+// Ten honest nodes that already agree. Each poll takes exactly 20ms.
+pub fn calm_setup() -> Setup {
+  Setup {
+    node_count: 10,
+    liar_count: 0,
+    tactic: :silent,
+    shares: [1, 0],
+    rules: Rules { sample_size: 4, quorum: 3, streak_to_decide: 5 },
+    conditions: Conditions { loss: 0.0, duplication: 0.0, min_delay: 10ms, max_delay: 10ms },
+    poll_timeout: 100ms,
+    time_limit: 2s,
+  }
+}
+
+fn support_for(node_count: Size, shares: Shares) -> List<Int> {
+  Setup { ..calm_setup(), node_count, shares }.starting_support()
+}
+
+test support_for {
+  10, [1, 1]    => [5, 5]
+  11, [1, 1]    => [5, 6]
+  10, [70, 30]  => [7, 3]
+  10, [1, 2, 0] => [3, 7, 0]
+}
+
+test "nodes that already agree decide after one streak of round trips" {
+  outcome = run(calm_setup(), 1)
+  decision = Decision { proposal: 0, time: 100ms }
+  expect outcome.fates == List.filled(10, Fate { started_with: 0, polls_started: 5, decision })
+  expect outcome.traffic == Traffic { sent: 10 * 5 * 4 * 2 }
+}
+
+test "with every message lost, each poll times out and the run stalls" {
+  var setup = calm_setup()
+  setup.conditions.loss = 100.0
+  expect run(setup, 1).fates
+    == List.filled(10, Fate { started_with: 0, polls_started: 21, decision: none })
+}
+
+test "answers that miss their poll's timeout never decide anything" {
+  outcome = run(Setup { ..calm_setup(), poll_timeout: each(15ms, 20ms) }, 1)
+  expect outcome.decisions().is_empty() and outcome.answers.counted == 0
+  expect outcome.answers.stale > 0
+}
+
+// Everyone polls everyone, so 2 liars are in each sample of 9, and 7 honest peers outvote them.
+test "liars who stuff the ballot win nothing by it" (seed: u32) {
+  setup = Setup {
+    ..calm_setup(),
+    liar_count: 2,
+    tactic: :stuff,
+    rules: Rules { sample_size: 9, quorum: 5, streak_to_decide: 3 },
+    conditions: Conditions { loss: 0.0, duplication: 50.0, min_delay: 1ms, max_delay: 30ms },
+  }
+
+  outcome = run(setup, seed)
+  expect outcome.fates.all(fate => fate.decision?.proposal == 0 and fate.polls_started == 3)
+  expect outcome.answers.repeated > 0 and outcome.answers.stale > 0
+}
+
+// Each of two honest nodes hears its own preference from 8 liars.
+test "flatterers can split the honest nodes" {
+  outcome = run(Setup { ..calm_setup(), liar_count: 8, tactic: :flatter, shares: [1, 1] }, 1)
+  expect outcome.fates.map(fate => fate.decision?.proposal) == [0, 1]
+  expect outcome.has_disagreement()
+}
+
+fn rough_setup(seed: u32, tactic: Tactic) -> Setup {
+  var rng = random.new(seed)
+  sample_size = rng.between(1, 6)
+  Setup {
+    node_count: 12,
+    liar_count: rng.below(6),
+    tactic,
+    shares: [1, 1, u32(rng.below(2))],
+    rules: Rules {
+      sample_size,
+      quorum: rng.between(sample_size / 2 + 1, sample_size),
+      streak_to_decide: rng.between(1, 4),
+    },
+    conditions: Conditions {
+      loss: 20.0 * rng.float(),
+      duplication: 20.0,
+      min_delay: 1ms,
+      max_delay: 60ms,
+    },
+    poll_timeout: 100ms,
+    time_limit: 1s,
+  }
+}
+
+test "the outcome has each decision as it was made, and the same again for the same seed" (
+  seed: u32,
+  tactic: Tactic,
+) {
+  setup = rough_setup(seed, tactic)
+  var simulation = Simulation.new(setup, seed)
+  var seen = List.filled<Decision?>(setup.honest_count(), none)
+  while simulation.step() {
+    for id, participant in simulation.honest {
+      if seen[id] is none and participant.node.belief.decision is some(proposal) {
+        seen[id] = Decision { proposal, time: simulation.network.now }
+      }
+    }
+
+    for proposal, count in simulation.support {
+      expect count == simulation.honest.count(each => each.node.preference() == proposal)
+    }
+  }
+
+  outcome = run(setup, seed)
+  expect outcome.fates.map(fate => fate.decision) == seen
+  expect outcome == run(setup, seed)
+
+  // A stall is only reported once the time is really up.
+  if outcome.has_stalled() { expect simulation.network.now > 900ms }
+}
