@@ -1,0 +1,83 @@
+// The command-line options that describe a run.
+import cli
+import ./belief { Count }
+import ./liars { Tactic }
+import ./network { Conditions, Percent, Wait }
+import ./node { Rules }
+import ./simulation { Setup, Shares }
+
+pub data Options {
+  nodes: Count = 300,         // how many nodes there are, including liars
+  liars: Size = 0,            // how many of them lie
+  tactic: Tactic = :flatter,  // how they lie
+  // each proposal's share of the honest nodes at the start
+  start: Ratio = Ratio { shares: [1, 1] },
+  sample: Count = 20,  // how many peers each poll asks
+  quorum: Count?,  // how many matching answers win a poll (default: two thirds of the sample)
+  streak: Count = 10,  // how many wins in a row decide
+  timeout: Wait = 250ms,  // how long a poll waits for answers
+  loss: Percent = 0.0,  // the chance that a message is lost
+  duplication: Percent = 0.0,  // the chance that a message arrives twice
+  min_delay: Wait = 10ms,  // the shortest time that a message takes
+  max_delay: Wait = 100ms,  // the longest time that a message takes
+  time_limit: Wait = 30s,  // when a node that's still undecided counts as stalled
+  seed: Int = 1,  // chooses every random event
+}
+
+pub Options is cli.Cli {
+  tactic as "--tactic",
+  start as "--start A:B",
+  loss as "--loss PERCENT",
+  duplication as "--duplication PERCENT"
+}
+
+// Shares as they're typed, such as 60:40 or 1:1:1.
+pub data Ratio { shares: Shares }
+
+pub Ratio is Shown {
+  fn text(self) -> Text { @shares.map(share => "{share}").join(":") }
+}
+
+pub Ratio is FromText {
+  misfit = "has to be two or more whole numbers that aren't all zero, such as 60:40"
+
+  fn read(text: Str) -> Ratio? {
+    var shares = List<u32>()
+    for part in text.split(':') { shares.push(try u32.of(try part.to_u64())) }
+    Ratio { shares: try Shares.of(shares) }
+  }
+}
+
+// Options that make sense separately, but not together.
+pub table Conflict    | message: LogLine {
+  no_honest_node      | "--liars has to be less than --nodes"
+  sample_too_large    | "--sample has to be less than --nodes, since a node doesn't poll itself"
+  quorum_too_small    | "--quorum has to be more than half of --sample"
+  quorum_too_large    | "--quorum can't be more than --sample"
+  delays_out_of_order | "--min-delay can't be more than --max-delay"
+}
+
+pub fn Options.setup(self) -> Setup {
+  quorum = @quorum else (2 * @sample).ceil_div(3)
+  if @liars >= @nodes { fail Conflict.no_honest_node }
+  if @sample >= @nodes { fail Conflict.sample_too_large }
+  if quorum <= @sample / 2 { fail Conflict.quorum_too_small }
+  if quorum > @sample { fail Conflict.quorum_too_large }
+  if @min_delay > @max_delay { fail Conflict.delays_out_of_order }
+
+  Setup {
+    node_count: @nodes,
+    liar_count: @liars,
+    tactic: @tactic,
+    shares: @start.shares,
+    rules: Rules { sample_size: @sample, quorum, streak_to_decide: @streak },
+    conditions: Conditions {
+      loss: @loss,
+      duplication: @duplication,
+      min_delay: @min_delay,
+      max_delay: @max_delay,
+    },
+    poll_timeout: @timeout,
+    time_limit: @time_limit,
+  }
+}
