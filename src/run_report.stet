@@ -1,0 +1,76 @@
+// The report on a single run.
+import unicode
+import ./outcome { Outcome }
+import ./simulation { Setup }
+import ./wording { decision_times, id_ranges, proposal_name }
+
+pub fn describe(setup: Setup, outcome: Outcome) -> Text {
+  [
+    heading(setup, outcome.seed),
+    verdict(outcome),
+    proposal_table(setup, outcome),
+    measurements(outcome),
+  ].join("\n")
+}
+
+fn heading(setup: Setup, seed: Int) -> Text {
+  honest = setup.honest_count().with_noun("honest node", "honest nodes")
+  liars = setup.liar_count.with_noun("liar", "liars")
+  tactic = if setup.liar_count > 0 { " ({setup.tactic.name})" } else { "" }
+  rules = setup.rules
+  "Seed {seed}: {honest} and {liars}{tactic}. "
+    + "Sample {rules.sample_size}, quorum {rules.quorum}, streak {rules.streak_to_decide}.\n"
+}
+
+// A run can both disagree and stall. Each finding names all of its nodes.
+fn verdict(outcome: Outcome) -> Text {
+  if outcome.has_agreed() {
+    return "AGREED: every honest node decided the same proposal.\n"
+  }
+
+  var text = ""
+  if outcome.has_disagreement() {
+    text.add("DISAGREED: honest nodes decided different proposals.\n")
+    camps = outcome.camps()
+    for proposal in camps.keys().sorted() {
+      text.add("  decided {proposal_name(proposal)}: {id_ranges(camps[proposal])}\n")
+    }
+  }
+
+  if outcome.has_stalled() {
+    text.add("STALLED: not every honest node decided within the time limit.\n")
+    text.add("  undecided: {id_ranges(outcome.undecided())}\n")
+  }
+
+  text
+}
+
+fn proposal_table(setup: Setup, outcome: Outcome) -> Text {
+  camps = outcome.camps()
+  var rows: List<List<Text>> = [["proposal", "started", "decided"]]
+  for proposal, started in setup.starting_support() {
+    rows.push([proposal_name(proposal), "{started}", "{camps.get(proposal)?.size else 0}"])
+  }
+
+  if outcome.has_stalled() { rows.push(["none", "", "{outcome.undecided().size}"]) }
+  unicode.format_table(rows, [:left, :right, :right])
+}
+
+fn measurements(outcome: Outcome) -> Text {
+  times = if decision_times(outcome.decisions(), [0.0, 0.5, 0.9, 1.0]) is some(at) {
+    "first {at[0]}, median {at[1]}, 90% {at[2]}, last {at[3]}"
+  } else {
+    "none"
+  }
+
+  polls = outcome.fates.sum(fate => fate.polls_started)
+  traffic = outcome.traffic
+  answers = outcome.answers
+  """
+    Decisions: {times}
+    Polls:     {polls} started, {(F64(polls) / F64(outcome.fates.size)).to_fixed(1)} per honest node
+    Messages:  {traffic.sent} sent, {traffic.lost} lost, {traffic.duplicated} duplicated
+    Answers:   {answers.counted} counted, {answers.stale} too late, {answers.repeated} repeated
+
+    """
+}

@@ -1,0 +1,28 @@
+// How reports write proposals, nodes and times.
+import sorted
+import ./outcome { Decision }
+import ./poll { NodeId, Proposal }
+
+// A to Z, and then AA, as a spreadsheet names its columns.
+pub fn proposal_name(proposal: Proposal) -> Text {
+  prefix = if proposal < 26 { "" } else { proposal_name(proposal / 26 - 1) }
+  "{prefix}{Char(u8('A') + u8(proposal % 26))}"
+}
+
+// Lists ids, with each run of consecutive ones as a range, as in "0-2, 7".
+pub fn id_ranges(ids: [NodeId]) -> Text {
+  var ranges = List<Text>(), start = 0
+  for at, id in ids {
+    if ids.get(at + 1) == id + 1 { continue }
+    ranges.push(if at == start { "{id}" } else { "{ids[start]}-{id}" })
+    start = at + 1
+  }
+
+  ranges.join(", ")
+}
+
+// The time by which each fraction of the decisions had been made, or none if there are none.
+pub fn decision_times(decisions: [Decision], fractions: [F64]) -> List<Text>? {
+  times = try sorted.quantiles(decisions.map(decision => decision.time.float_seconds()), fractions)
+  times.map(seconds => "{seconds.to_fixed(3)}s")
+}
