@@ -59,6 +59,10 @@ pub fn Outcome.has_stalled(self) -> Bool { @fates.any(fate => fate.decision is n
 pub fn Outcome.has_agreed(self) -> Bool { not @has_stalled() and not @has_disagreement() }
 pub fn Outcome.decisions(self) -> List<Decision> { @fates.filter_map(fate => fate.decision) }
 
+pub fn Outcome.decision_times(self) -> List<Duration> {
+  @decisions().map(decision => decision.time)
+}
+
 pub fn Outcome.undecided(self) -> List<NodeId> {
   claim every node: NodeId {
     result.has(node) == (node < @fates.size and @fates[node].decision is none)

@@ -2,7 +2,7 @@
 import unicode
 import ./outcome { Outcome }
 import ./simulation { Setup }
-import ./wording { decision_times, id_ranges, proposal_name }
+import ./wording { id_ranges, proposal_name, time_quantiles }
 
 pub fn describe(setup: Setup, outcome: Outcome) -> Text {
   [
@@ -57,7 +57,7 @@ fn proposal_table(setup: Setup, outcome: Outcome) -> Text {
 }
 
 fn measurements(outcome: Outcome) -> Text {
-  times = if decision_times(outcome.decisions(), [0.0, 0.5, 0.9, 1.0]) is some(at) {
+  times = if time_quantiles(outcome.decision_times(), [0.0, 0.5, 0.9, 1.0]) is some(at) {
     "first {at[0]}, median {at[1]}, 90% {at[2]}, last {at[3]}"
   } else {
     "none"

@@ -1,6 +1,5 @@
 // How reports write proposals, nodes and times.
 import sorted
-import ./outcome { Decision }
 import ./poll { NodeId, Proposal }
 
 // A to Z, and then AA, as a spreadsheet names its columns.
@@ -21,8 +20,8 @@ pub fn id_ranges(ids: [NodeId]) -> Text {
   ranges.join(", ")
 }
 
-// The time by which each fraction of the decisions had been made, or none if there are none.
-pub fn decision_times(decisions: [Decision], fractions: [F64]) -> List<Text>? {
-  times = try sorted.quantiles(decisions.map(decision => decision.time.float_seconds()), fractions)
-  times.map(seconds => "{seconds.to_fixed(3)}s")
+// The time that has each fraction of `times` below it, or none if there are no times.
+pub fn time_quantiles(times: [Duration], fractions: [F64]) -> List<Text>? {
+  quantiles = try sorted.quantiles(times.map(time => time.float_seconds()), fractions)
+  quantiles.map(seconds => "{seconds.to_fixed(3)}s")
 }

@@ -12,9 +12,8 @@ test "ranges name every id, and no other" {
   expect id_ranges([0, 1, 2, 4, 6, 7]) == "0-2, 4, 6-7"
 }
 
-test "decision times come from the sorted decisions" {
-  decisions = [3s, 250ms, 1s].map(time => Decision { proposal: 0, time })
-  expect decision_times(decisions, [0.0, 0.5, 0.75, 1.0])?.join(" ")
+test "quantiles come from the sorted times" {
+  expect time_quantiles([3s, 250ms, 1s], [0.0, 0.5, 0.75, 1.0])?.join(" ")
     == "0.250s 1.000s 2.000s 3.000s"
-  expect decision_times([], [0.5]) is none
+  expect time_quantiles([], [0.5]) is none
 }
