@@ -3,8 +3,10 @@ import random { Rng }
 
 pub type Percent = F64 where 0.0 <= it <= 100.0, "has to be a percentage, from 0 to 100"
 
-// If anything took no time, a run that stalls could go on forever without reaching its time limit.
-pub type Wait = Duration where it > 0s, "has to be longer than zero"
+// A run that stalls only ends when the clock passes its time limit. So everything has to take some
+// time, and the limit can't be the longest Duration, at which the clock stops.
+pub type Wait = Duration
+  where 0 < it.micros() < 1 << 60, "has to be longer than zero, and not too long"
 
 pub data Conditions { loss: Percent, duplication: Percent, min_delay: Wait, max_delay: Wait }
   where min_delay <= max_delay

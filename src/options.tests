@@ -55,6 +55,7 @@ test "a value that's out of range is refused" {
     "--duplication -1",
     "--timeout 0s",
     "--min-delay 0s",
+    "--time-limit 1152921504606846976us",
     "--start 1",
     "--start 0:0",
     "--start 1:-1",
