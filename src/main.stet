@@ -1,22 +1,37 @@
 // The snowball command: reads the options, runs the simulation and prints its report.
 import cli
-import ./options { Options }
+import ./options { Options, Plan }
 import ./run_report
 import ./simulation
+import ./study
+import ./study_report
 
 // Simulates nodes that settle on a proposal by polling small random samples of their peers.
 type Command =
-  | run(Options)  // report on one seeded run in detail
+  | run(Options)          // report on one seeded run in detail
+  | study(Options, Plan)  // count the stalls and disagreements in many seeded runs
 
 Command is cli.Cli
 
 fn report(command: Command) -> Text {
   match command {
-    :run(options) => {
-      setup = options.setup()
-      run_report.describe(setup, simulation.run(setup, options.seed))
-    }
+    :run(options) => report_run(options)
+    :study(options, plan) => report_study(options, plan)
   }
+}
+
+fn report_run(options: Options) -> Text {
+  setup = options.setup()
+  run_report.describe(setup, simulation.run(setup, options.seed))
+}
+
+fn report_study(options: Options, plan: Plan) -> Text {
+  plan.check_seeds(options.seed)
+  study_report.describe(
+    options.seed,
+    plan.runs,
+    study.run(options.setup(), options.seed, plan.runs),
+  )
 }
 
 fn main() -> u8 {

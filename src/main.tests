@@ -43,3 +43,27 @@ test "options that conflict are refused" with scenarios {
     expect refused.stderr.contains("--quorum has to be more than half of --sample")
   })
 }
+
+test "study prints its report" with scenarios {
+  stdout = """
+    3 runs, from seed 7.
+
+    agreed  stalled  disagreed  undecided  mistaken  median     90%    last
+         3        0          0      0.00%     0.00%  0.040s  0.040s  0.040s
+
+    Disagreements: none
+
+    Stalls: none
+
+    """
+  with_tool(() => {
+    expect run_command("study {tiny} --seed 7 --runs 3") == CommandResult { stdout }
+  })
+}
+
+test "a study only uses seeds that can be run again" with scenarios {
+  with_tool(() => {
+    expect run_command("study {tiny} --seed {1 << 56} --runs 1").exit_code == 0
+    expect run_command("study {tiny} --seed {1 << 56} --runs 2").exit_code == 2
+  })
+}

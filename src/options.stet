@@ -21,7 +21,7 @@ pub data Options {
   min_delay: Wait = 10ms,  // the shortest time that a message takes
   max_delay: Wait = 100ms,  // the longest time that a message takes
   time_limit: Wait = 30s,  // when a node that's still undecided counts as stalled
-  seed: Int = 1,  // chooses every random event
+  seed: Size = 1,  // chooses every random event
 }
 
 pub Options is cli.Cli {
@@ -30,6 +30,13 @@ pub Options is cli.Cli {
   loss as "--loss PERCENT",
   duplication as "--duplication PERCENT"
 }
+
+// What a study adds to a run's options.
+pub data Plan {
+  runs: Count = 100,  // how many seeds to try, counting up from --seed
+}
+
+pub Plan is cli.Cli
 
 // Shares as they're typed, such as 60:40 or 1:1:1.
 pub data Ratio { shares: Shares }
@@ -55,6 +62,12 @@ pub table Conflict    | message: LogLine {
   quorum_too_small    | "--quorum has to be more than half of --sample"
   quorum_too_large    | "--quorum can't be more than --sample"
   delays_out_of_order | "--min-delay can't be more than --max-delay"
+  too_few_seeds       | "--seed is too large to leave a seed for each of --runs"
+}
+
+// Each seed of a study has to be one that the run command accepts.
+pub fn Plan.check_seeds(self, first_seed: Size) {
+  if Size.of(first_seed + @runs - 1) is none { fail Conflict.too_few_seeds }
 }
 
 pub fn Options.setup(self) -> Setup {

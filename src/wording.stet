@@ -1,6 +1,6 @@
 // How reports write proposals, nodes and times.
 import sorted
-import ./poll { NodeId, Proposal }
+import ./poll { Proposal }
 
 // A to Z, and then AA, as a spreadsheet names its columns.
 pub fn proposal_name(proposal: Proposal) -> Text {
@@ -8,8 +8,8 @@ pub fn proposal_name(proposal: Proposal) -> Text {
   "{prefix}{Char(u8('A') + u8(proposal % 26))}"
 }
 
-// Lists ids, with each run of consecutive ones as a range, as in "0-2, 7".
-pub fn id_ranges(ids: [NodeId]) -> Text {
+// Lists node ids or seeds, with each run of consecutive ones as a range, as in "0-2, 7".
+pub fn id_ranges(ids: [Int]) -> Text {
   var ranges = List<Text>(), start = 0
   for at, id in ids {
     if ids.get(at + 1) == id + 1 { continue }
