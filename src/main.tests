@@ -67,3 +67,14 @@ test "a study only uses seeds that can be run again" with scenarios {
     expect run_command("study {tiny} --seed {1 << 56} --runs 2").exit_code == 2
   })
 }
+
+test "study compares the values of --vary, and refuses a bad one" with scenarios {
+  with_tool(() => {
+    compared = run_command("study {tiny} --runs 2 --time-limit 1s --vary loss=0,100")
+    expect compared.stdout.ends_with("Stalls:\n  --loss 100 --seed 1-2\n")
+    expect run_command("study {tiny} --vary loss=0,101") == CommandResult {
+      exit_code: 2,
+      stderr: "snowball: --loss: has to be a percentage, from 0 to 100 (see --help)\n",
+    }
+  })
+}

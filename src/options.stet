@@ -34,9 +34,11 @@ pub Options is cli.Cli {
 // What a study adds to a run's options.
 pub data Plan {
   runs: Count = 100,  // how many seeds to try, counting up from --seed
+  // compare an option's values, as in liars=0,30,60. Repeat it to try every combination
+  vary: List<(Text, Text)> = [],
 }
 
-pub Plan is cli.Cli
+pub Plan is cli.Cli { vary as "--vary OPTION=VALUES" }
 
 // Shares as they're typed, such as 60:40 or 1:1:1.
 pub data Ratio { shares: Shares }
@@ -63,6 +65,8 @@ pub table Conflict    | message: LogLine {
   quorum_too_large    | "--quorum can't be more than --sample"
   delays_out_of_order | "--min-delay can't be more than --max-delay"
   too_few_seeds       | "--seed is too large to leave a seed for each of --runs"
+  cannot_vary         | "--vary has to name one of run's options, other than seed, as in --vary loss=0,5"
+  varied_twice        | "--vary names the same option twice"
 }
 
 // Each seed of a study has to be one that the run command accepts.

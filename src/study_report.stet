@@ -1,19 +1,32 @@
 // The report on a study.
 import unicode
 import ./study { Disagreement, Summary }
+import ./sweep { Choice }
 import ./wording { id_ranges, proposal_name, time_quantiles }
 
-pub fn describe(first_seed: Int, run_count: Int, summary: Summary) -> Text {
-  heading = "{run_count.with_noun("run", "runs")}, from seed {first_seed}.\n"
-  [heading, summary_table(summary), disagreements(summary), stalls(summary)].join("\n")
+pub data Row { choices: List<Choice>, summary: Summary }
+
+// Every row has choices for the same options.
+pub fn describe(first_seed: Int, run_count: Int, rows: [Row]) -> Text {
+  require rows.size > 0
+
+  each_case = if rows.size > 1 { " of each case" } else { "" }
+  [
+    "{run_count.with_noun("run", "runs")}{each_case}, from seed {first_seed}.\n",
+    summary_table(rows),
+    section("Disagreements", rows.flat_map(disagreement_lines)),
+    section("Stalls", rows.filter_map(stall_line)),
+  ].join("\n")
 }
 
 const columns: List<Text> = [
   "agreed", "stalled", "disagreed", "undecided", "mistaken", "median", "90%", "last",
 ]
 
-fn summary_table(summary: Summary) -> Text {
-  unicode.format_table([columns, cells(summary)], List.filled(columns.size, unicode.Align.right))
+fn summary_table(rows: [Row]) -> Text {
+  header = rows[0].choices.map(choice => choice.name) + columns
+  body = rows.map(row => row.choices.map(choice => choice.value) + cells(row.summary))
+  unicode.format_table([header] + body, List.filled(header.size, unicode.Align.right))
 }
 
 fn cells(summary: Summary) -> List<Text> {
@@ -35,26 +48,22 @@ fn percentage(part: Int, whole: Int) -> Text {
   "{digits}%"
 }
 
-fn disagreements(summary: Summary) -> Text {
-  section(
-    "Disagreements",
-    summary.disagreements.map(found => "--seed {found.seed}: {camps(found)}"),
-  )
+// Each finding begins with the options that the run command needs, to repeat it in detail.
+fn Row.options(self) -> Text {
+  @choices.map(choice => "--{choice.name} {choice.value} ").join("")
+}
+
+fn disagreement_lines(row: Row) -> List<Text> {
+  row.summary.disagreements.map(found => "{row.options()}--seed {found.seed}: {camps(found)}")
 }
 
 fn camps(found: Disagreement) -> Text {
   found.camp_sizes.map(((proposal, size)) => "{size} decided {proposal_name(proposal)}").join(", ")
 }
 
-fn stalls(summary: Summary) -> Text {
-  section(
-    "Stalls",
-    if summary.stalled_seeds.is_empty() {
-      []
-    } else {
-      ["--seed {id_ranges(summary.stalled_seeds)}"]
-    },
-  )
+fn stall_line(row: Row) -> Text? {
+  seeds = row.summary.stalled_seeds
+  if seeds.is_empty() { none } else { "{row.options()}--seed {id_ranges(seeds)}" }
 }
 
 fn section(title: Str, lines: [Text]) -> Text {

@@ -1,7 +1,8 @@
 import ./study { summary_of }
 
 test "the report lists each disagreement and stall by its seed" {
-  expect describe(1, 4, summary_of(["111", "1-1", "202", "1-0"])) == """
+  row = Row { choices: [], summary: summary_of(["111", "1-1", "202", "1-0"]) }
+  expect describe(1, 4, [row]) == """
     4 runs, from seed 1.
 
     agreed  stalled  disagreed  undecided  mistaken  median     90%    last
@@ -13,6 +14,29 @@ test "the report lists each disagreement and stall by its seed" {
 
     Stalls:
       --seed 2, 4
+
+    """
+}
+
+test "each case has a row, and its findings say which case they're from" {
+  rows = [("0", "01"), ("90", "--"), ("5", "21")].map(((value, nodes)) => {
+    Row { choices: [Choice { name: "loss", value }], summary: summary_of([nodes]) }
+  })
+
+  expect describe(1, 1, rows) == """
+    1 run of each case, from seed 1.
+
+    loss  agreed  stalled  disagreed  undecided  mistaken  median     90%    last
+       0       0        0          1      0.00%    50.00%  1.500s  1.900s  2.000s
+      90       0        1          0    100.00%     0.00%       -       -       -
+       5       0        0          1      0.00%    50.00%  1.500s  1.900s  2.000s
+
+    Disagreements:
+      --loss 0 --seed 1: 1 decided A, 1 decided B
+      --loss 5 --seed 1: 1 decided B, 1 decided C
+
+    Stalls:
+      --loss 90 --seed 1
 
     """
 }

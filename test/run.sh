@@ -20,3 +20,13 @@ expect_line out '^DISAGREED'
 
 "$PROGRAM" run --liars 60 --tactic balance > out
 expect_line out '^STALLED'
+
+# Each disagreement that a study lists happens again when it's run alone, with the same camps.
+fragile="--nodes 200 --sample 10 --time-limit 10s"
+"$PROGRAM" study $fragile --runs 8 --vary liars=0,30 --vary streak=2,20 > study
+grep ' decided ' study > findings
+while IFS=: read -r options camps; do
+  "$PROGRAM" run $fragile $options > out
+  expect_line out '^DISAGREED'
+  test "$camps" = "$(awk '/^A  /{a=$3} /^B  /{b=$3} END{print " " a " decided A, " b " decided B"}' out)"
+done < findings
