@@ -37,6 +37,9 @@ pub type Node {
   }
 
 pub fn Node.new(rules: Rules, preference: Proposal) -> Node {
+  claim result.rules == rules and result.belief.preference == preference
+  claim result.polls_started == 0 and result.belief.decision is none
+
   Node { rules, belief: Belief.new(preference, rules.streak_to_decide) }
 }
 
@@ -83,6 +86,17 @@ pub fn Node.receive(edit self, answer: Answer) -> Receipt {
       @belief.history == old @belief.history + [:failed] and @belief.streak == 0
     } else {
       identical(@belief, old @belief)
+    }
+  }
+
+  // An open poll remembers each peer that it has counted, and gains no others.
+  claim if result is :counted and old @open_poll is some(before) and @open_poll is some(after) {
+    after.asked == before.asked and every peer: NodeId {
+      if peer == answer.peer {
+        after.answers.get(peer) == answer.proposal
+      } else {
+        after.answers.get(peer) == before.answers.get(peer)
+      }
     }
   }
 

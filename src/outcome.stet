@@ -56,7 +56,17 @@ pub fn Outcome.has_disagreement(self) -> Bool {
 }
 
 pub fn Outcome.has_stalled(self) -> Bool { @fates.any(fate => fate.decision is none) }
-pub fn Outcome.has_agreed(self) -> Bool { not @has_stalled() and not @has_disagreement() }
+
+pub fn Outcome.has_agreed(self) -> Bool {
+  claim result == every one in @fates {
+    every other in @fates {
+      one.decision is some(a) and other.decision is some(b) and a.proposal == b.proposal
+    }
+  }
+
+  not @has_stalled() and not @has_disagreement()
+}
+
 pub fn Outcome.decisions(self) -> List<Decision> { @fates.filter_map(fate => fate.decision) }
 
 pub fn Outcome.decision_times(self) -> List<Duration> {
