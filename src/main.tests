@@ -78,3 +78,10 @@ test "study compares the values of --vary, and refuses a bad one" with scenarios
     }
   })
 }
+
+test "the help gives the defaults, and a mistyped option is refused" with scenarios {
+  with_tool(() => {
+    expect run_command("study --help").stdout.contains("(1:1 by default)")
+    expect run_command("run --runs 5").exit_code == 2
+  })
+}

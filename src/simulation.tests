@@ -46,7 +46,7 @@ test "answers that miss their poll's timeout never decide anything" {
 }
 
 // Everyone polls everyone, so 2 liars are in each sample of 9, and 7 honest peers outvote them.
-test "liars who stuff the ballot win nothing by it" (seed: u32) {
+test "liars who stuff the ballot get no extra votes" (seed: u32) {
   setup = Setup {
     ..calm_setup(),
     liar_count: 2,
