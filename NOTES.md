@@ -16,3 +16,27 @@
 5. A node never changes its decision.
 6. Every disagreement between honest nodes is reported, and none is made up.
 7. The same options and seed always give the same report.
+
+## Other rules
+- A poll ends as soon as a proposal has a quorum, so the rest of its answers are "too late". An answer
+  that arrives exactly at the timeout is too late as well.
+- A poll that can no longer be won still waits for its last answer or its timeout.
+- The default quorum is two thirds of the sample, rounded up.
+- A node's confidence in a proposal is the number of polls that it has won. A node changes its
+  preference only for a proposal in which it has strictly more confidence.
+- A poll that another proposal wins starts a new streak, of one.
+- A node that has decided stops polling, and goes on answering with its decision.
+- All honest nodes start at time zero, and each starts its next poll as soon as the last one ends.
+- Nodes are numbered from 0: first those that start with A, then B and so on, and the liars last.
+  When the shares don't divide evenly, each running total is rounded down.
+- Liars never poll, and can't answer in another node's name. All of them use the same tactic, and
+  they always know how many honest nodes prefer each proposal.
+- Loss and duplication apply to each query and each answer separately, including the liars'. So a
+  liar that sends many copies has one vote, but it tends to arrive sooner and is seldom lost.
+- Delays are uniform between the shortest and the longest. Delays, timeouts and the time limit have to
+  be longer than zero.
+- A run ends at the last honest decision. A decision exactly at the time limit counts.
+- Deciding the liars' proposal isn't a disagreement, if every honest node does so.
+- Every case of a study uses the same seeds. `--vary` overrides the plain option of the same name.
+- Median and 90% times are interpolated between neighboring decisions.
+- A report exits with 0, even if it finds stalls or disagreements. Bad options exit with 2.
