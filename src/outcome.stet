@@ -55,7 +55,11 @@ pub fn Outcome.has_disagreement(self) -> Bool {
   decisions.any(decision => decision.proposal != decisions[0].proposal)
 }
 
-pub fn Outcome.has_stalled(self) -> Bool { @fates.any(fate => fate.decision is none) }
+pub fn Outcome.has_stalled(self) -> Bool {
+  claim result == (@decisions().size < @fates.size)
+
+  @fates.any(fate => fate.decision is none)
+}
 
 pub fn Outcome.has_agreed(self) -> Bool {
   claim result == every one in @fates {

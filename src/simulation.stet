@@ -61,6 +61,8 @@ type Simulation {
 
 // Runs until every honest node has decided, or the time limit has passed.
 pub fn run(setup: Setup, seed: Int) -> Outcome uses nothing {
+  claim result.seed == seed
+
   var simulation = Simulation.new(setup, seed)
   while simulation.step() {}
   Outcome {

@@ -19,6 +19,25 @@ pub data Summary {
 }
 
 pub fn run(setup: Setup, first_seed: Int, run_count: Count) -> Summary {
+  // Each seed that was asked for is run once, and all of those runs are summed up.
+  claim identical(
+    result,
+    summarize(List.filled_by(run_count, index => simulation.run(setup, first_seed + index))),
+  )
+
+  // No seed's disagreement is missed.
+  claim every index in 0..run_count {
+    if simulation.run(setup, first_seed + index).has_disagreement() {
+      any found in result.disagreements { found.seed == first_seed + index }
+    }
+  }
+
+  // Whatever is listed happens again when its seed is run alone.
+  claim every found in result.disagreements {
+    first_seed <= found.seed < first_seed + run_count
+      and simulation.run(setup, found.seed).has_disagreement()
+  }
+
   summarize(parallel.filled_by(run_count, index => simulation.run(setup, first_seed + index)))
 }
 
@@ -26,6 +45,23 @@ pub fn summarize(outcomes: [Outcome]) -> Summary {
   // Every disagreement is listed, and none is made up.
   claim result.disagreements.map(found => found.seed)
     == outcomes.filter(outcome => outcome.has_disagreement()).map(outcome => outcome.seed)
+  claim every outcome in outcomes {
+    if outcome.has_disagreement() {
+      any found in result.disagreements { found.seed == outcome.seed }
+    }
+  }
+
+  claim every found in result.disagreements {
+    any outcome in outcomes { outcome.has_disagreement() and found.seed == outcome.seed }
+  }
+
+  // The same goes for stalls.
+  claim result.stalled_seeds
+    == outcomes.filter(outcome => outcome.has_stalled()).map(outcome => outcome.seed)
+  claim result.agreed_count == outcomes.count(outcome => outcome.has_agreed())
+
+  // Each run is counted somewhere.
+  claim result.agreed_count + result.stalled_seeds.size + result.disagreements.size >= outcomes.size
 
   disagreements = outcomes.filter(outcome => outcome.has_disagreement()).map(disagreement_in)
   Summary {

@@ -1,3 +1,4 @@
+import ./node { Rules }
 import ./outcome { outcome_of }
 import ./simulation { calm_setup }
 
@@ -33,4 +34,19 @@ test "a study lists just the seeds whose own runs disagree" {
 
   expect 0 < expected.size < 40
   expect run(setup, 100, 40).disagreements.map(found => found.seed) == expected
+}
+
+// The counts lie on both sides of where the work might be split into batches or among threads.
+test "a study sums up every run that was asked for" {
+  run_count = each(1, 65, 100, 4097)
+  setup = Setup {
+    ..calm_setup(),
+    node_count: 2,
+    rules: Rules { sample_size: 1, quorum: 1, streak_to_decide: 1 },
+    time_limit: 1ms,
+  }
+
+  summary = run(setup, 7, run_count)
+  expect summary.stalled_seeds == List.filled_by(run_count, index => 7 + index)
+  expect summary.honest_count == 2 * run_count and summary.undecided_count == 2 * run_count
 }
