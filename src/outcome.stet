@@ -23,6 +23,10 @@ pub spec fn Outcome.has_decided(self, node: Int, proposal: Proposal) -> Bool {
     and decision.proposal == proposal
 }
 
+pub spec fn Outcome.camp_size(self, proposal: Proposal) -> Int {
+  @fates.count(fate => fate.decision?.proposal == proposal)
+}
+
 // Each proposal that was decided, with the nodes that decided it.
 pub fn Outcome.camps(self) -> Map<Proposal, List<NodeId>> {
   claim every proposal: Proposal, node: NodeId {
@@ -30,12 +34,18 @@ pub fn Outcome.camps(self) -> Map<Proposal, List<NodeId>> {
   }
 
   claim every _, members in result { members.size > 0 }
+  claim every proposal: Proposal { (result.get(proposal)?.size else 0) == @camp_size(proposal) }
 
   var camps = Map<Proposal, List<NodeId>>()
   for node, fate in @fates {
     invariant every proposal: Proposal, earlier: NodeId {
       (camps.get(proposal) is some(members) and members.has(earlier))
         == (earlier < node and @has_decided(earlier, proposal))
+    }
+
+    invariant every proposal: Proposal {
+      (camps.get(proposal)?.size else 0)
+        == @fates[..node].count(done => done.decision?.proposal == proposal)
     }
 
     if fate.decision is some(decision) { camps.get_or_insert(decision.proposal, []).push(node) }

@@ -8,6 +8,16 @@ import ./simulation { Setup }
 // A run whose honest nodes disagreed, and how many of them decided each proposal.
 pub data Disagreement { seed: Int, camp_sizes: List<(Proposal, Int)> }
 
+// It has the run's seed, and each proposal that was decided, with the true number of its nodes.
+pub spec fn Disagreement.is_true_of(self, outcome: Outcome) -> Bool {
+  @seed == outcome.seed
+    and outcome.has_disagreement()
+    and every (proposal, size) in @camp_sizes { size > 0 and size == outcome.camp_size(proposal) }
+    and every proposal: Proposal {
+      outcome.camp_size(proposal) == 0 or any camp in @camp_sizes { camp.0 == proposal }
+    }
+}
+
 pub data Summary {
   agreed_count: Int,
   stalled_seeds: List<Int>,
@@ -28,14 +38,16 @@ pub fn run(setup: Setup, first_seed: Int, run_count: Count) -> Summary {
   // No seed's disagreement is missed.
   claim every index in 0..run_count {
     if simulation.run(setup, first_seed + index).has_disagreement() {
-      any found in result.disagreements { found.seed == first_seed + index }
+      any found in result.disagreements {
+        found.is_true_of(simulation.run(setup, first_seed + index))
+      }
     }
   }
 
   // Whatever is listed happens again when its seed is run alone.
   claim every found in result.disagreements {
     first_seed <= found.seed < first_seed + run_count
-      and simulation.run(setup, found.seed).has_disagreement()
+      and found.is_true_of(simulation.run(setup, found.seed))
   }
 
   summarize(parallel.filled_by(run_count, index => simulation.run(setup, first_seed + index)))
@@ -47,12 +59,12 @@ pub fn summarize(outcomes: [Outcome]) -> Summary {
     == outcomes.filter(outcome => outcome.has_disagreement()).map(outcome => outcome.seed)
   claim every outcome in outcomes {
     if outcome.has_disagreement() {
-      any found in result.disagreements { found.seed == outcome.seed }
+      any found in result.disagreements { found.is_true_of(outcome) }
     }
   }
 
   claim every found in result.disagreements {
-    any outcome in outcomes { outcome.has_disagreement() and found.seed == outcome.seed }
+    any outcome in outcomes { found.is_true_of(outcome) }
   }
 
   // The same goes for stalls.
@@ -77,6 +89,7 @@ pub fn summarize(outcomes: [Outcome]) -> Summary {
 
 fn disagreement_in(outcome: Outcome) -> Disagreement {
   claim result.seed == outcome.seed
+  claim if outcome.has_disagreement() { result.is_true_of(outcome) }
 
   camp_sizes = outcome.camps().map((proposal, members) => (proposal, Int(members.size)))
   Disagreement { seed: outcome.seed, camp_sizes: camp_sizes.sorted() }
