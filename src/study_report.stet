@@ -9,6 +9,22 @@ pub data Row { choices: List<Choice>, summary: Summary }
 // Every row has choices for the same options.
 pub fn describe(first_seed: Int, run_count: Int, rows: [Row]) -> Text {
   require rows.size > 0
+  claim result.starts_with("{run_count.with_noun("run", "runs")}")
+
+  // Every disagreement of every case is printed, however many there are.
+  claim every row in rows {
+    every found in row.summary.disagreements {
+      result.contains(entry(disagreement_line(row.choices, found)))
+    }
+  }
+
+  // The two lists end the report, and hold nothing else.
+  spec disagreements = rows.flat_map(row => {
+    row.summary.disagreements.map(found => disagreement_line(row.choices, found))
+  })
+
+  spec stalls = rows.filter_map(stall_line)
+  claim result.ends_with(listing("Disagreements", disagreements) + "\n" + listing("Stalls", stalls))
 
   each_case = if rows.size > 1 { " of each case" } else { "" }
   [
@@ -49,12 +65,21 @@ fn percentage(part: Int, whole: Int) -> Text {
 }
 
 // Each finding begins with the options that the run command needs, to repeat it in detail.
-fn Row.options(self) -> Text {
-  @choices.map(choice => "--{choice.name} {choice.value} ").join("")
+fn options_for(choices: [Choice]) -> Text {
+  choices.map(choice => "--{choice.name} {choice.value} ").join("")
 }
 
 fn disagreement_lines(row: Row) -> List<Text> {
-  row.summary.disagreements.map(found => "{row.options()}--seed {found.seed}: {camps(found)}")
+  row.summary.disagreements.map(found => disagreement_line(row.choices, found))
+}
+
+pub fn disagreement_line(choices: [Choice], found: Disagreement) -> Text {
+  claim result.contains("--seed {found.seed}: ")
+  claim every (proposal, size) in found.camp_sizes {
+    result.contains("{size} decided {proposal_name(proposal)}")
+  }
+
+  "{options_for(choices)}--seed {found.seed}: {camps(found)}"
 }
 
 fn camps(found: Disagreement) -> Text {
@@ -62,11 +87,26 @@ fn camps(found: Disagreement) -> Text {
 }
 
 fn stall_line(row: Row) -> Text? {
+  claim (result is none) == row.summary.stalled_seeds.is_empty()
+
   seeds = row.summary.stalled_seeds
-  if seeds.is_empty() { none } else { "{row.options()}--seed {id_ranges(seeds)}" }
+  if seeds.is_empty() { none } else { "{options_for(row.choices)}--seed {id_ranges(seeds)}" }
+}
+
+pub spec fn entry(line: [u8]) -> [u8] { "  " + line + "\n" }
+
+spec fn listing(title: [u8], lines: [Text]) -> [u8] {
+  if lines.size == 0 {
+    title + ": none\n"
+  } else {
+    title + ":\n" + lines.flat_map(line => entry(line))
+  }
 }
 
 fn section(title: Str, lines: [Text]) -> Text {
+  claim result == listing(title, lines)
+  claim every line in lines { result.contains(entry(line)) }
+
   if lines.is_empty() { return "{title}: none\n" }
   "{title}:\n" + lines.map(line => "  {line}\n").join("")
 }

@@ -48,3 +48,33 @@ test percentage {
   999_999, 1_000_000 => ">99.99%"
   8, 8               => "100.00%"
 }
+
+test "a long list of findings is printed in full, for each case" {
+  runs = List.filled_by(600, index => ["01", "1-", "11"][index % 3])
+  rows = ["0", "5"].map(value => {
+    Row { choices: [Choice { name: "loss", value }], summary: summary_of(runs) }
+  })
+
+  var disagreements = "", stalls = ""
+  for loss in [0, 5] {
+    for seed in 1..=600 by 3 {
+      disagreements.add("  --loss {loss} --seed {seed}: 1 decided A, 1 decided B\n")
+    }
+
+    seeds = List.filled_by(200, index => "{3 * index + 2}").join(", ")
+    stalls.add("  --loss {loss} --seed {seeds}\n")
+  }
+
+  expect describe(1, 600, rows) == """
+    600 runs of each case, from seed 1.
+
+    loss  agreed  stalled  disagreed  undecided  mistaken  median     90%    last
+       0     200      200        200     16.67%    16.67%  1.000s  2.000s  2.000s
+       5     200      200        200     16.67%    16.67%  1.000s  2.000s  2.000s
+
+    Disagreements:
+    {disagreements}
+    Stalls:
+    {stalls}
+    """
+}
