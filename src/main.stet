@@ -1,10 +1,11 @@
 // The snowball command: reads the options, runs the simulation and prints its report.
 import cli
+import io
 import ./options { Conflict, Options, Plan }
 import ./run_report
 import ./simulation
-import ./study
-import ./study_report { Row }
+import ./study { Disagreement }
+import ./study_report { Row, disagreement_line, entry }
 import ./sweep
 
 // Simulates nodes that settle on a proposal by polling small random samples of their peers.
@@ -15,6 +16,13 @@ type Command =
 Command is cli.Cli
 
 fn report(command: Command) -> Text {
+  claim if succeeds {
+    result == match command {
+      :run(options) => report_run(options)
+      :study(options, plan) => report_study(options, plan)
+    }
+  }
+
   match command {
     :run(options) => report_run(options)
     :study(options, plan) => report_study(options, plan)
@@ -27,6 +35,35 @@ fn report_run(options: Options) -> Text {
 }
 
 fn report_study(options: Options, plan: Plan) -> Text {
+  claim if succeeds { result.starts_with(plan.runs.with_noun("run", "runs")) }
+
+  // Whichever case and seed it happens in, a disagreement is in the report.
+  claim if succeeds {
+    every case in sweep.cases(options, plan.vary) {
+      every index in 0..plan.runs {
+        outcome = simulation.run(case.setup, options.seed + index)
+        if outcome.has_disagreement() {
+          any found: Disagreement {
+            found.is_true_of(outcome)
+              and result.contains(entry(disagreement_line(case.choices, found)))
+          }
+        }
+      }
+    }
+  }
+
+  // Each case has one row, from its own setup and the same seeds as the rest.
+  claim if succeeds {
+    result
+      == study_report.describe(
+        options.seed,
+        plan.runs,
+        sweep.cases(options, plan.vary).map(case => {
+          Row { choices: case.choices, summary: study.run(case.setup, options.seed, plan.runs) }
+        }),
+      )
+  }
+
   plan.check_seeds(options.seed)
   rows = sweep.cases(options, plan.vary).map(case => {
     Row { choices: case.choices, summary: study.run(case.setup, options.seed, plan.runs) }
@@ -36,6 +73,13 @@ fn report_study(options: Options, plan: Plan) -> Text {
 }
 
 fn main() -> u8 {
+  // The command that was read is carried out, and its report is printed whole.
+  claim cli.read<Command> called
+  claim after cli.read<Command>(_, _, _, _, _) returned command { report(command) called }
+  claim every report(_) returned text {
+    result == 0 and io.printed() == text.trim_end().bytes + "\n"
+  }
+
   command = cli.read<Command>("snowball") catch e { return cli.report(e) }
   text = report(command) catch e {
     return match e {

@@ -79,6 +79,27 @@ test "study compares the values of --vary, and refuses a bad one" with scenarios
   })
 }
 
+// One honest node starts with each proposal, and decides the first answer that it hears.
+const fickle = "--nodes 4 --liars 2 --sample 1 --streak 1"
+
+test "a long study lists just the seeds that disagree when they're run alone" with scenarios {
+  with_tool(() => {
+    var expected = ""
+    for seed in 5..105 {
+      if run_command("run {fickle} --seed {seed}").stdout.contains("DISAGREED") {
+        expected.add("  --seed {seed}: 1 decided A, 1 decided B\n")
+      }
+    }
+
+    count = expected.lines().size
+    expect 40 < count < 100
+
+    printed = run_command("study {fickle} --seed 5 --runs 100").stdout
+    expect printed.ends_with("Disagreements:\n{expected}\nStalls: none\n")
+    expect printed.lines()[3].words().list()[..3].join(" ") == "{100 - count} 0 {count}"
+  })
+}
+
 test "the help gives the defaults, and a mistyped option is refused" with scenarios {
   with_tool(() => {
     expect run_command("study --help").stdout.contains("(1:1 by default)")
