@@ -30,6 +30,10 @@ fn report(command: Command) -> Text {
 }
 
 fn report_run(options: Options) -> Text {
+  claim if succeeds {
+    result.contains(run_report.verdict(simulation.run(options.setup(), options.seed)))
+  }
+
   setup = options.setup()
   run_report.describe(setup, simulation.run(setup, options.seed))
 }

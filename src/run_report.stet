@@ -1,10 +1,13 @@
 // The report on a single run.
 import unicode
 import ./outcome { Outcome }
+import ./poll { NodeId, Proposal }
 import ./simulation { Setup }
 import ./wording { id_ranges, proposal_name, time_quantiles }
 
 pub fn describe(setup: Setup, outcome: Outcome) -> Text {
+  claim result.starts_with(heading(setup, outcome.seed) + "\n" + verdict(outcome))
+
   [
     heading(setup, outcome.seed),
     verdict(outcome),
@@ -23,7 +26,19 @@ fn heading(setup: Setup, seed: Int) -> Text {
 }
 
 // A run can both disagree and stall. Each finding names all of its nodes.
-fn verdict(outcome: Outcome) -> Text {
+pub fn verdict(outcome: Outcome) -> Text {
+  claim result.starts_with("AGREED") == outcome.has_agreed()
+  claim result.starts_with("DISAGREED") == outcome.has_disagreement()
+
+  // No camp is left out, however many there are.
+  claim if outcome.has_disagreement() {
+    every proposal, members in outcome.camps() { result.contains(camp_line(proposal, members)) }
+  }
+
+  claim if outcome.has_stalled() {
+    result.ends_with("  undecided: {id_ranges(outcome.undecided())}\n")
+  }
+
   if outcome.has_agreed() {
     return "AGREED: every honest node decided the same proposal.\n"
   }
@@ -32,9 +47,7 @@ fn verdict(outcome: Outcome) -> Text {
   if outcome.has_disagreement() {
     text.add("DISAGREED: honest nodes decided different proposals.\n")
     camps = outcome.camps()
-    for proposal in camps.keys().sorted() {
-      text.add("  decided {proposal_name(proposal)}: {id_ranges(camps[proposal])}\n")
-    }
+    text.add(camps.keys().sorted().map(proposal => camp_line(proposal, camps[proposal])).join(""))
   }
 
   if outcome.has_stalled() {
@@ -43,6 +56,10 @@ fn verdict(outcome: Outcome) -> Text {
   }
 
   text
+}
+
+fn camp_line(proposal: Proposal, members: [NodeId]) -> Text {
+  "  decided {proposal_name(proposal)}: {id_ranges(members)}\n"
 }
 
 fn proposal_table(setup: Setup, outcome: Outcome) -> Text {

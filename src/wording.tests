@@ -12,6 +12,28 @@ test "ranges name every id, and no other" {
   expect id_ranges([0, 1, 2, 4, 6, 7]) == "0-2, 4, 6-7"
 }
 
+fn ids_in(ranges: Str) -> List<Int> {
+  var ids = List<Int>()
+  for range in ranges.replace(",", "").words() {
+    (first, last) = range.cut('-')
+    low = first.to_int() else panic("a range starts with a number")
+    high = (last else first).to_int() else panic("a range ends with a number")
+    for id in low..=high { ids.push(id) }
+  }
+
+  ids
+}
+
+test "ranges read back as the same ids, even if those are unsorted or repeated" (ids: List<u8>) {
+  wide = ids.map(id => Int(id))
+  expect ids_in(id_ranges(wide)) == wide
+}
+
+test "thousands of ranges are all listed" {
+  ids = List.filled_by(10_000, id => id).filter(id => id % 5 != 1 and id % 7 != 3)
+  expect ids_in(id_ranges(ids)) == ids
+}
+
 test "quantiles come from the sorted times" {
   expect time_quantiles([3s, 250ms, 1s], [0.0, 0.5, 0.75, 1.0])?.join(" ")
     == "0.250s 1.000s 2.000s 3.000s"
