@@ -1,3 +1,4 @@
+import ./model { plain_run }
 import ./network { Traffic }
 
 // Ten honest nodes that already agree. Each poll takes exactly 20ms.
@@ -116,4 +117,35 @@ test "the outcome has each decision as it was made, and the same again for the s
 
   // A stall is only reported once the time is really up.
   if outcome.has_stalled() { expect simulation.network.now > 900ms }
+}
+
+test "a run has the same outcome as the plain model" (seed: u32) {
+  setup = rough_setup(seed, each(Tactic.all))
+  expect run(setup, seed) == plain_run(setup, seed)
+}
+
+// With so few different delays, answers, timeouts and the time limit often fall together.
+test "a run breaks ties as the plain model does" (seed: u32) {
+  var setup = rough_setup(seed, each(Tactic.all))
+  setup.conditions = Conditions { ..setup.conditions, min_delay: 1us, max_delay: 3us }
+  setup.poll_timeout = 5us
+  setup.time_limit = 30us
+  expect run(setup, seed) == plain_run(setup, seed)
+}
+
+// Generated runs are small and short. The first of these has many nodes, and the second many polls.
+test "a large run and a long run have the same outcomes as the plain model" {
+  (node_count, streak_to_decide) = each((300, 2), (8, 150))
+  setup = Setup {
+    node_count,
+    liar_count: node_count / 8,
+    tactic: each(Tactic.all),
+    shares: [2, 3, 1],
+    rules: Rules { sample_size: 5, quorum: 3, streak_to_decide },
+    conditions: Conditions { loss: 2.0, duplication: 5.0, min_delay: 10ms, max_delay: 100ms },
+    poll_timeout: 250ms,
+    time_limit: if node_count > 8 { 1s } else { 1m },
+  }
+
+  expect run(setup, 3) == plain_run(setup, 3)
 }
