@@ -17,7 +17,48 @@ pub type Support = List<Int> where it.size >= 2
 
 pub data Liars { tactic: Tactic, quorum: Size, rng: Rng }
 
+// The answers are what this tactic calls for.
+pub spec fn follows_tactic(
+  answers: [Answer],
+  tactic: Tactic,
+  quorum: Int,
+  query: Query,
+  support: Support,
+) -> Bool {
+  last = support.size - 1
+  is_one_answer = answers.size == 1 and answers[0].poll_number == query.poll_number
+  match tactic {
+    :silent => answers.size == 0
+    :random => is_one_answer and answers[0].proposal <= last
+    :stubborn => is_one_answer and answers[0].proposal == last
+    :stuff => answers.size == quorum + 1 and every at, answer in answers {
+      answer.proposal == last and answer.poll_number == query.poll_number - Int(at == quorum)
+    }
+    :flatter => is_one_answer and answers[0].proposal == query.preference
+    :balance => is_one_answer and is_second(answers[0].proposal, support)
+  }
+}
+
+// Just one proposal is ahead of this one.
+spec fn is_second(proposal: Int, support: [Int]) -> Bool {
+  0 <= proposal < support.size and any leader in 0..support.size {
+    every other in 0..support.size { is_ahead(other, proposal, support) == (other == leader) }
+  }
+}
+
+spec fn is_ahead(one: Int, other: Int, support: [Int]) -> Bool {
+  0 <= one < support.size
+    and 0 <= other < support.size
+    and (support[one] > support[other] or (support[one] == support[other] and one < other))
+}
+
 pub fn Liars.answers_to(edit self, query: Query, support: Support) -> List<Answer> {
+  claim follows_tactic(result, @tactic, @quorum, query, support)
+  claim @tactic == old @tactic and @quorum == old @quorum
+
+  // A liar can't answer in another node's name.
+  claim every answer in result { answer.peer == query.peer }
+
   last = support.size - 1
   match @tactic {
     :silent => []
@@ -39,5 +80,23 @@ pub fn Query.answer(self, proposal: Proposal) -> Answer {
 
 // Of proposals with equal support, the earlier one ranks higher.
 fn runner_up(support: Support) -> Proposal {
-  List.filled_by(support.size, proposal => proposal).sorted_by(proposal => -support[proposal])[1]
+  claim is_second(result, support)
+
+  var ranking = List.filled_by(support.size, proposal => proposal)
+  spec proposals = ranking
+  ranking.sort_by(proposal => (-support[proposal], proposal))
+  prove is_permutation(ranking, proposals)
+  prove every proposal in ranking { 0 <= proposal < support.size }
+  prove every proposal in 0..support.size {
+    proposals[proposal] == proposal and ranking.has(proposal)
+  }
+
+  prove ranking[0] != ranking[1]
+  prove is_ahead(ranking[0], ranking[1], support)
+  prove every at in 1..ranking.size { not is_ahead(ranking[at], ranking[1], support) }
+  prove every other in 0..support.size {
+    is_ahead(other, ranking[1], support) == (other == ranking[0])
+  }
+
+  ranking[1]
 }
