@@ -19,36 +19,45 @@ type Scheduled<T> { due: Duration, order: Int, event: T }
 fn is_earlier<T>(a: Scheduled<T>, b: Scheduled<T>) -> Bool { (a.due, a.order) < (b.due, b.order) }
 
 pub type Network<T> {
-  conditions: Conditions,
+  pub readonly conditions: Conditions,
   rng: Rng,
   pending: Heap<Scheduled<T>>,
   scheduled_count: Int = 0,
   pub readonly now: Duration = 0s,
   pub readonly traffic: Traffic = Traffic {},
+
+  // Each message that has taken its chance of being lost, whether or not it was.
+  pub readonly sent: ProofOnly<List<T>> = proof_only([]),
 }
+  claim @traffic.sent == @sent.size
 
 pub fn Network.new<T>(conditions: Conditions, take rng: Rng) -> Network<T> {
   Network { conditions, rng, pending: Heap() }
 }
 
 // Unlike a message, this happens exactly once, and on time.
-pub fn Network.schedule(edit self, wait: Duration, take event: T) {
+pub fn Network.schedule(edit self, wait: Duration, take event: T) { @enqueue(wait, event) }
+
+fn Network.enqueue(edit self, wait: Duration, take event: T) {
   @scheduled_count += 1
   @pending.push(Scheduled { due: @now + wait, order: @scheduled_count, event }, is_earlier)
 }
 
 // The message arrives never, once or twice. Each copy has its own delay.
 pub fn Network.send<T: Copy>(edit self, take message: T) {
+  claim identical(@sent, old @sent + [old message])
+
+  @sent = proof_only(@sent + [message])
   @traffic.sent += 1
   if @happens(@conditions.loss) {
     @traffic.lost += 1
     return
   }
 
-  @schedule(@pick_delay(), message)
+  @enqueue(@pick_delay(), message)
   if @happens(@conditions.duplication) {
     @traffic.duplicated += 1
-    @schedule(@pick_delay(), message)
+    @enqueue(@pick_delay(), message)
   }
 }
 

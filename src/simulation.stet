@@ -1,6 +1,6 @@
 // One seeded run: honest nodes and liars, on a simulated network.
 import random { Rng }
-import ./liars { Liars, Query, Support, Tactic }
+import ./liars { Liars, Query, Support, Tactic, follows_tactic }
 import ./network { Conditions, Network, Wait }
 import ./node { Node, Rules }
 import ./outcome { AnswerCounts, Decision, Fate, Outcome }
@@ -58,10 +58,19 @@ type Simulation {
   undecided_count: Int,
   answers: AnswerCounts = AnswerCounts {},
 }
+  // Every part runs with the settings that were asked for.
+  claim @liars.tactic == @setup.tactic and @liars.quorum == @setup.rules.quorum
+  claim identical(@network.conditions, @setup.conditions)
+  claim every participant in @honest { participant.node.rules == @setup.rules }
 
 // Runs until every honest node has decided, or the time limit has passed.
 pub fn run(setup: Setup, seed: Int) -> Outcome uses nothing {
   claim result.seed == seed
+
+  // Only a poll's timer is spared the network's loss and delays.
+  claim before Network<Event>.schedule(_, wait, event) {
+    event is :timeout(_, _) and wait == setup.poll_timeout
+  }
 
   var simulation = Simulation.new(setup, seed)
   while simulation.step() {}
@@ -112,6 +121,18 @@ fn Simulation.step(edit self) -> Bool {
 }
 
 fn Simulation.start_poll(edit self, asker: NodeId) {
+  // Each peer in the sample is sent one query, with what the asker prefers now.
+  claim @honest[asker].node.open_poll is some(poll)
+    and @network.sent
+      == old @network.sent + poll.asked.keys().map(peer => {
+        Event.query(Query {
+          poll_number: poll.number,
+          asker,
+          peer,
+          preference: @honest[asker].node.belief.preference,
+        })
+      })
+
   edit node = @honest[asker].node
   peers = sampling.pick_peers(edit @sampling_rng, asker, @setup.node_count, node.rules.sample_size)
   poll_number = node.start_poll(peers)
@@ -122,6 +143,18 @@ fn Simulation.start_poll(edit self, asker: NodeId) {
 }
 
 fn Simulation.answer_query(edit self, query: Query) {
+  // An honest peer answers once, with what it prefers now, and a liar follows the run's tactic.
+  // Either way, each answer is sent over the network, where it can be lost.
+  claim if @honest.get(query.peer) is some(peer) {
+    @network.sent
+      == old @network.sent + [:answer(query.asker, query.answer(peer.node.belief.preference))]
+  } else {
+    any lies: List<Answer> {
+      follows_tactic(lies, @setup.tactic, @setup.rules.quorum, query, @support)
+        and @network.sent == old @network.sent + lies.map(lie => Event.answer(query.asker, lie))
+    }
+  }
+
   if @honest.get(query.peer) is some(peer) {
     @network.send(:answer(query.asker, query.answer(peer.node.preference())))
   } else {

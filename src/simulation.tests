@@ -68,6 +68,67 @@ test "flatterers can split the honest nodes" {
   expect outcome.has_disagreement()
 }
 
+// Half of the queries should be answered, and half of those answers should arrive. The bounds are
+// over four standard deviations from that.
+test "queries and answers are each lost at the given rate, whoever answers" {
+  var setup = Setup {
+    ..calm_setup(),
+    node_count: 2,
+    liar_count: each(0, 1),
+    tactic: :flatter,
+    rules: Rules { sample_size: 1, quorum: 1, streak_to_decide: 1000 },
+    time_limit: 10m,
+  }
+
+  setup.conditions.loss = 50.0
+
+  outcome = run(setup, 1)
+  queries = outcome.fates.sum(fate => fate.polls_started)
+  answers = outcome.traffic.sent - queries
+  expect queries > 7000
+  expect 47 <= 100 * answers / queries < 53
+  expect 46 <= 100 * outcome.answers.counted / answers < 54
+}
+
+// Node 0 starts alone with A, and its 4 honest peers win its first poll for B.
+test "flatterers back what the asker prefers now, and not what it started with" {
+  setup = Setup {
+    ..calm_setup(),
+    node_count: 8,
+    liar_count: 3,
+    tactic: :flatter,
+    shares: [1, 4],
+    rules: Rules { sample_size: 7, quorum: 4, streak_to_decide: 2 },
+  }
+
+  var simulation = Simulation.new(setup, 1)
+  while simulation.honest[0].node.polls_started < 2 { expect simulation.step() }
+  expect simulation.honest[0].node.preference() == 1
+
+  var backed = List<Proposal>()
+  while simulation.network.next_event(1s) is some(event) {
+    if event is :query(query) and query.asker == 0 { simulation.answer_query(query) }
+    if event is :answer(0, answer) and answer.poll_number == 2 { backed.push(answer.proposal) }
+  }
+
+  expect backed == List.filled(7, 1)
+}
+
+// The one honest node polls all 4 liars. No answer arrives before the time limit.
+test "each stuffer sends a quorum of copies, and one for the poll before" {
+  quorum = each(3, 4)
+  setup = Setup {
+    ..calm_setup(),
+    node_count: 5,
+    liar_count: 4,
+    tactic: :stuff,
+    rules: Rules { sample_size: 4, quorum, streak_to_decide: 1 },
+    time_limit: 15ms,
+  }
+
+  expect run(setup, 1).traffic.sent == 4 + 4 * (quorum + 1)
+}
+
 fn rough_setup(seed: u32, tactic: Tactic) -> Setup {
   var rng = random.new(seed)
   sample_size = rng.between(1, 6)
