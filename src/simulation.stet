@@ -26,9 +26,19 @@ pub fn Setup.honest_count(self) -> Size { @node_count - @liar_count }
 
 // Divides the honest nodes by the shares. Each running total is rounded down.
 pub fn Setup.starting_support(self) -> Support {
+  // Each honest node starts with exactly one proposal.
+  claim result.size == @shares.size and result.sum() == @honest_count()
+  claim every count in result { count >= 0 }
+
   total = @shares.sum(share => i128(share))
   var support = List<Int>(), shares_so_far = i128(0), nodes_so_far = 0
-  for share in @shares {
+  for done, share in @shares {
+    invariant shares_so_far == @shares[..done].sum(earlier => i128(earlier)) and shares_so_far >= 0
+    invariant total > 0
+      and nodes_so_far == shares_so_far * @honest_count() / total
+      and support.sum() == nodes_so_far
+    invariant support.size == done and every count in support { count >= 0 }
+
     shares_so_far += share
     nodes = Int(shares_so_far * @honest_count() / total)
     support.push(nodes - nodes_so_far)
@@ -59,34 +69,71 @@ type Simulation {
   answers: AnswerCounts = AnswerCounts {},
 }
   // Every part runs with the settings that were asked for.
+  claim every method { identical(@setup, old @setup) }
+  claim @honest.size == @setup.honest_count()
   claim @liars.tactic == @setup.tactic and @liars.quorum == @setup.rules.quorum
   claim identical(@network.conditions, @setup.conditions)
   claim every participant in @honest { participant.node.rules == @setup.rules }
 
+  // The running totals are never stale. Liars steer by the first, and the second ends the run.
+  claim every proposal, count in @support {
+    count == @honest.count(participant => participant.node.belief.preference == proposal)
+  }
+  claim @undecided_count == @honest.count(participant => participant.node.belief.decision is none)
+
+  // No node is replaced or restarted, so a decision stands until the run ends.
+  claim every method {
+    @honest.size == old @honest.size and every id, before in old @honest {
+      before.node.belief.decision is none or identical(@honest[id], before)
+    }
+  }
+
 // Runs until every honest node has decided, or the time limit has passed.
 pub fn run(setup: Setup, seed: Int) -> Outcome uses nothing {
-  claim result.seed == seed
+  claim result.seed == seed and result.fates.size == setup.honest_count()
+
+  // The outcome is read once the run is over, and isn't changed afterward.
+  claim before Simulation.outcome(_, _) { last Simulation.step returned false }
+  claim last Simulation.outcome returned outcome and identical(result, outcome)
 
   // Only a poll's timer is spared the network's loss and delays.
-  claim before Network<Event>.schedule(_, wait, event) {
-    event is :timeout(_, _) and wait == setup.poll_timeout
-  }
+  claim never uses Network.schedule except [Simulation.start_poll]
 
   var simulation = Simulation.new(setup, seed)
-  while simulation.step() {}
-  Outcome {
-    seed,
-    fates: simulation.honest.map(participant => participant.fate()),
-    traffic: simulation.network.traffic,
-    answers: simulation.answers,
+  while simulation.step() {
+    invariant identical(simulation.setup, setup)
   }
+
+  simulation.outcome(seed)
+}
+
+fn Simulation.outcome(self, seed: Int) -> Outcome {
+  claim result.fates.size == @honest.size and every id, participant in @honest {
+    result.fates[id].decision?.proposal == participant.node.belief.decision
+  }
+
+  fates = @honest.map(participant => participant.fate())
+  Outcome { seed, fates, traffic: @network.traffic, answers: @answers }
 }
 
 // Every honest node starts its first poll at time zero.
 fn Simulation.new(setup: Setup, seed: Int) -> Simulation {
+  claim identical(result.setup, setup)
+
   support = setup.starting_support()
   var honest = List<Participant>()
   for proposal, count in support {
+    invariant honest.size == support[..proposal].sum()
+    invariant every participant in honest {
+      participant.node.rules == setup.rules
+        and participant.node.belief.decision is none
+        and participant.node.belief.preference < proposal
+    }
+
+    invariant every earlier in 0..proposal {
+      support[earlier] == honest.count(participant => participant.node.belief.preference == earlier)
+    }
+
     honest.grow_by(count, Participant {
       node: Node.new(setup.rules, proposal),
       started_with: proposal,
@@ -121,6 +168,10 @@ fn Simulation.step(edit self) -> Bool {
 }
 
 fn Simulation.start_poll(edit self, asker: NodeId) {
+  claim before Network<Event>.schedule(_, wait, event) {
+    event is :timeout(_, _) and wait == old @setup.poll_timeout
+  }
+
   // Each peer in the sample is sent one query, with what the asker prefers now.
   claim @honest[asker].node.open_poll is some(poll)
     and @network.sent
