@@ -75,6 +75,22 @@ pub fn Plan.check_seeds(self, first_seed: Size) {
 }
 
 pub fn Options.setup(self) -> Setup {
+  // Options that fit together are never refused.
+  claim succeeds
+    == (@liars < @nodes
+      and @sample < @nodes
+      and @min_delay <= @max_delay
+      and (@quorum is none or @quorum is some(votes) and @sample < 2 * votes and votes <= @sample))
+
+  // The default quorum is the least that's two thirds of the sample.
+  claim if succeeds {
+    if @quorum is some(votes) {
+      result.rules.quorum == votes
+    } else {
+      3 * (result.rules.quorum - 1) < 2 * @sample <= 3 * result.rules.quorum
+    }
+  }
+
   quorum = @quorum else (2 * @sample).ceil_div(3)
   if @liars >= @nodes { fail Conflict.no_honest_node }
   if @sample >= @nodes { fail Conflict.sample_too_large }

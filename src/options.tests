@@ -17,6 +17,13 @@ test "each option reaches its own part of the setup" {
   }
 }
 
+test "the defaults are those that README.md gives" {
+  expect options_from("") == options_from(
+    "--nodes 300 --liars 0 --tactic flatter --start 1:1 --sample 20 --streak 10 --timeout 250ms "
+      + "--loss 0 --duplication 0 --min-delay 10ms --max-delay 100ms --time-limit 30s --seed 1"
+  )
+}
+
 fn default_quorum(sample: Int) -> Int { options_from("--sample {sample}").setup().rules.quorum }
 
 test default_quorum {

@@ -13,6 +13,18 @@ test "every combination is a case, and the default quorum follows the sample" {
     == [Choice { name: "sample", value: "9" }, Choice { name: "liars", value: "10" }]
 }
 
+test "a large sweep leaves out no combination, and keeps the options that it doesn't vary" {
+  values = "0,1,2,3,4,5"
+  variations: List<(Text, Text)> = [("liars", values), ("loss", values), ("duplication", values)]
+  found = cases(options_from("--liars 9 --loss 9 --streak 4"), variations)
+  expect found.size == 6 * 6 * 6
+  for at, case in found {
+    typed = "--liars {at / 36} --loss {at / 6 % 6} --duplication {at % 6}"
+    expect case.choices.map(choice => "--{choice.name} {choice.value}").join(" ") == typed
+    expect case.setup == options_from("--streak 4 {typed}").setup()
+  }
+}
+
 test "varying an option is the same as giving it" {
   knob = each(Knob.all)
   name = knob.name.replace("_", "-")
