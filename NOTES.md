@@ -38,5 +38,6 @@
 - A run ends at the last honest decision. A decision exactly at the time limit counts.
 - Deciding the liars' proposal isn't a disagreement, if every honest node does so.
 - Every case of a study uses the same seeds. `--vary` overrides the plain option of the same name.
+- A finding's options are quoted for a shell where they need it, as in `--timeout '1m 30s'`.
 - Median and 90% times are interpolated between neighboring decisions.
 - A report exits with 0, even if it finds stalls or disagreements. Bad options exit with 2.

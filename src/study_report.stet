@@ -1,4 +1,5 @@
 // The report on a study.
+import shlex
 import unicode
 import ./study { Disagreement, Summary }
 import ./sweep { Choice }
@@ -66,7 +67,7 @@ fn percentage(part: Int, whole: Int) -> Text {
 
 // Each finding begins with the options that the run command needs, to repeat it in detail.
 fn options_for(choices: [Choice]) -> Text {
-  choices.map(choice => "--{choice.name} {choice.value} ").join("")
+  choices.map(choice => "--{choice.name} {shlex.quote(choice.value)} ").join("")
 }
 
 fn disagreement_lines(row: Row) -> List<Text> {

@@ -41,6 +41,15 @@ test "each case has a row, and its findings say which case they're from" {
     """
 }
 
+fn options_with(name: Str, value: Str) -> Text { options_for([Choice { name, value }]) }
+
+// A finding's options are meant to be pasted into a shell.
+test options_with {
+  "start", "60:40"    => "--start 60:40 "
+  "loss", "2.5"       => "--loss 2.5 "
+  "timeout", "1m 30s" => "--timeout '1m 30s' "
+}
+
 test percentage {
   0, 1_000_000       => "0.00%"
   1, 1_000_000       => "<0.01%"
