@@ -15,7 +15,7 @@ type Command =
 
 Command is cli.Cli
 
-fn report(command: Command) -> Text {
+fn report(command: Command) -> Text uses nothing {
   claim if succeeds {
     result == match command {
       :run(options) => report_run(options)

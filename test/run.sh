@@ -30,3 +30,16 @@ while IFS=: read -r options camps; do
   expect_line out '^DISAGREED'
   test "$camps" = "$(awk '/^A  /{a=$3} /^B  /{b=$3} END{print " " a " decided A, " b " decided B"}' out)"
 done < findings
+
+# A study of the default 100 runs lists every one of them, and says the same each time.
+"$PROGRAM" study --liars 100 --streak 3 > study
+expect_line study '^100 runs, from seed 1\.$'
+expect_line study '^ +0 +0 +100 '
+test "$(sed -n 's/^  --seed \([0-9]*\): .* decided .*/\1/p' study)" = "$(seq 100)"
+"$PROGRAM" study --liars 100 --streak 3 > again
+diff study again
+
+# A seed that a student wrote down still gives the same run. This one is in README.md.
+"$PROGRAM" run --liars 15 --streak 3 --seed 9 > out
+expect_line out '^  decided B: 169$'
+expect_line out '^Answers:   78068 counted, 3178 too late, 0 repeated$'
