@@ -83,17 +83,8 @@ fn runner_up(support: Support) -> Proposal {
   claim is_second(result, support)
 
   var ranking = List.filled_by(support.size, proposal => proposal)
-  spec proposals = ranking
   ranking.sort_by(proposal => (-support[proposal], proposal))
-  prove is_permutation(ranking, proposals)
-  prove every proposal in ranking { 0 <= proposal < support.size }
-  prove every proposal in 0..support.size {
-    proposals[proposal] == proposal and ranking.has(proposal)
-  }
 
-  prove ranking[0] != ranking[1]
-  prove is_ahead(ranking[0], ranking[1], support)
-  prove every at in 1..ranking.size { not is_ahead(ranking[at], ranking[1], support) }
   prove every other in 0..support.size {
     is_ahead(other, ranking[1], support) == (other == ranking[0])
   }

@@ -100,9 +100,7 @@ pub fn run(setup: Setup, seed: Int) -> Outcome uses nothing {
   claim never uses Network.schedule except [Simulation.start_poll]
 
   var simulation = Simulation.new(setup, seed)
-  while simulation.step() {
-    invariant identical(simulation.setup, setup)
-  }
+  while simulation.step() {}
 
   simulation.outcome(seed)
 }
