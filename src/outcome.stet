@@ -84,10 +84,13 @@ pub fn Outcome.has_agreed(self) -> Bool {
 pub fn Outcome.decisions(self) -> List<Decision> { @fates.filter_map(fate => fate.decision) }
 
 pub fn Outcome.decision_times(self) -> List<Duration> {
+  claim result.size == @fates.count(fate => fate.decision is not none)
+
   @decisions().map(decision => decision.time)
 }
 
 pub fn Outcome.undecided(self) -> List<NodeId> {
+  claim result.size == @fates.count(fate => fate.decision is none)
   claim every node: NodeId {
     result.has(node) == (node < @fates.size and @fates[node].decision is none)
   }

@@ -20,10 +20,12 @@ fn support_for(node_count: Size, shares: Shares) -> List<Int> {
 }
 
 test support_for {
-  10, [1, 1]    => [5, 5]
-  11, [1, 1]    => [5, 6]
-  10, [70, 30]  => [7, 3]
-  10, [1, 2, 0] => [3, 7, 0]
+  10, [1, 1]            => [5, 5]
+  11, [1, 1]            => [5, 6]
+  10, [70, 30]          => [7, 3]
+  10, [1, 2, 0]         => [3, 7, 0]
+  10, [2, 1]            => [6, 4]  // A running total is rounded down, even from two thirds.
+  5, [1, 1, 1, 1, 1, 1] => [0, 1, 1, 1, 1, 1]
 }
 
 test "nodes that already agree decide after one streak of round trips" {

@@ -75,6 +75,12 @@ pub fn summarize(outcomes: [Outcome]) -> Summary {
   // Each run is counted somewhere.
   claim result.agreed_count + result.stalled_seeds.size + result.disagreements.size >= outcomes.size
 
+  // The statistics cover every honest node of every run.
+  claim result.honest_count == outcomes.sum(outcome => outcome.fates.size)
+  claim result.decision_times == outcomes.flat_map(outcome => outcome.decision_times())
+  claim result.undecided_count
+    == outcomes.sum(outcome => outcome.fates.count(fate => fate.decision is none))
+
   disagreements = outcomes.filter(outcome => outcome.has_disagreement()).map(disagreement_in)
   Summary {
     agreed_count: outcomes.count(outcome => outcome.has_agreed()),

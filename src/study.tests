@@ -25,6 +25,11 @@ test "a summary counts a run that stalls and disagrees as both" {
   }
 }
 
+test "a summary has the decision times of every run" {
+  summary = summary_of(List.filled_by(200, index => if index < 199 { "1--" } else { "-11" }))
+  expect summary.decision_times == List.filled(199, 1s) + [2s, 3s]
+}
+
 test "a study lists just the seeds whose own runs disagree" {
   setup = Setup { ..calm_setup(), liar_count: 4, tactic: :flatter, shares: [1, 1] }
   expected = List.filled_by(40, index => 100 + index).filter(seed => {
