@@ -204,6 +204,9 @@ fn Simulation.answer_query(edit self, query: Query) {
     }
   }
 
+  // No answer reaches its asker by a shortcut.
+  claim identical(@honest, old @honest)
+
   if @honest.get(query.peer) is some(peer) {
     @network.send(:answer(query.asker, query.answer(peer.node.preference())))
   } else {
