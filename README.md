@@ -82,14 +82,39 @@ Proved of a node, for any answers and timeouts in any order:
   decision.
 - A sample has the right number of different peers, and never includes the asker.
 
-Proved of the results:
-- A run is judged to have disagreed just when two of its recorded decisions differ, and to have
-  agreed just when every honest node has the same one.
-- Each node that decided is grouped with its own proposal, and a study's summary lists just the runs
-  that disagreed.
+Proved of a run:
+- Every honest node follows the rules that were set, and a decision stands until the run ends. The
+  outcome then has each node's own decision, or its lack of one.
+- A poll sends one query to each peer in its sample, with what the asker prefers at that time.
+- An honest peer that's handed a query answers once, with what it prefers then. A liar answers in its
+  own name, as the table of tactics says, with the run's quorum and the honest nodes' true numbers.
+- Every query and answer is sent through the network. Only a poll's timer is spared its loss.
 
-Only tested: that samples are uniform, the network, the tactics, the simulation that carries the
-messages and gathers the decisions, that a seed repeats its run, the options, the statistics and the
-printed reports. Options are checked before any run starts.
+Those proofs stop at the network. That it loses, copies and delays messages as it was set to, that
+just those that arrive are handed to their nodes, and that a run ends at the right time are only
+tested.
+
+Proved of the reports:
+- A run is judged to have disagreed just when two of its decisions differ, and to have agreed just
+  when every honest node has the same one. `run` prints that verdict, and after a disagreement a line
+  for each proposal that was decided.
+- A study sums up one run for each seed that was asked for, in each of its cases.
+- A study's list of disagreements has a line for every one of those runs that disagreed, and for no
+  other. The line has the seed, and the true number of nodes that decided each proposal.
+- The whole report is printed. It depends on the options alone, and on no clock or other input.
+- Options that are valid separately are refused as a setup just when they conflict, and the default
+  quorum is two thirds of the sample, rounded up.
+
+Those proofs start from the parsed options and the cases that `--vary` makes. Parsing them, making the
+cases and passing each option to its place in the setup are only tested. So are the numbers in the
+tables, the decision times, and how proposals, options and ranges of ids or seeds are spelled.
+
+Also only tested: that samples and `random` liars are uniform, and how the starting shares are rounded.
+Whole runs are compared with a plain model, src/model.tests, on generated networks with every tactic.
+The model draws the same random numbers, and shares the code for samples and starting shares.
+
+Checked as the program runs: each option's range, before any run starts, and that no answer comes from
+a peer that wasn't asked. The proofs cover calls that return, so they don't rule out a panic, running
+out of memory or a run that never ends.
 
 Nothing proves that honest nodes agree. Snowball doesn't promise that, and it's what you're measuring.
