@@ -106,3 +106,12 @@ test "the help gives the defaults, and a mistyped option is refused" with scenar
     expect run_command("run --runs 5").exit_code == 2
   })
 }
+
+// Everyone decides after two round trips, which here take 40us.
+test "a fast network's decision times aren't rounded away" with scenarios {
+  fast = "--nodes 4 --sample 3 --streak 2 --start 0:1 --min-delay 10us --max-delay 10us"
+  with_tool(() => {
+    expect run_command("run {fast}").stdout.contains("first 0.000040s, median 0.000040s")
+    expect run_command("study {fast} --runs 1").stdout.contains("0.000040s  0.000040s  0.000040s")
+  })
+}
