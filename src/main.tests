@@ -115,3 +115,27 @@ test "a fast network's decision times aren't rounded away" with scenarios {
     expect run_command("study {fast} --runs 1").stdout.contains("0.000040s  0.000040s  0.000040s")
   })
 }
+
+// The words of a report that are times, in microseconds.
+fn times_in(report: Str) -> List<F64> {
+  report.replace(",", "")
+    .words()
+    .filter_map(word => { 1_000_000.0 * (try (try word.strip_suffix("s")).to_float()) })
+}
+
+type Digits = Int where 1 <= it <= 999
+
+// The nodes already agree and every delay is the same, so each decides after one round trip.
+test "every time that's printed is within 0.5% of the truth, at any speed" (digits: Digits)
+    with scenarios {
+  delay = digits * each(1, 7, 101, 10_007, 1_000_003)
+  options = "--nodes 2 --sample 1 --streak 1 --start 1:0 --timeout 1h --time-limit 1h "
+    + "--min-delay {delay}us --max-delay {delay}us"
+  with_tool(() => {
+    times = times_in(run_command("run {options}").stdout)
+      + times_in(run_command("study {options} --runs 2").stdout)
+    truth = F64(2 * delay)
+    expect times.size == 4 + 3
+    for time in times { expect (time - truth).abs() <= 0.005 * truth }
+  })
+}
