@@ -40,4 +40,6 @@
 - Every case of a study uses the same seeds. `--vary` overrides the plain option of the same name.
 - A finding's options are quoted for a shell where they need it, as in `--timeout '1m 30s'`.
 - Median and 90% times are interpolated between neighboring decisions.
+- Times are printed to the millisecond. One below 0.1s has three significant digits, down to the
+  microsecond.
 - A report exits with 0, even if it finds stalls or disagreements. Bad options exit with 2.

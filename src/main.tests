@@ -16,7 +16,7 @@ test "run prints its report" with scenarios {
     A               0        0
     B               4        4
 
-    Decisions: first 0.040s, median 0.040s, 90% 0.040s, last 0.040s
+    Decisions: first 0.0400s, median 0.0400s, 90% 0.0400s, last 0.0400s
     Polls:     8 started, 2.0 per honest node
     Messages:  48 sent, 0 lost, 0 duplicated
     Answers:   24 counted, 0 too late, 0 repeated
@@ -48,8 +48,8 @@ test "study prints its report" with scenarios {
   stdout = """
     3 runs, from seed 7.
 
-    agreed  stalled  disagreed  undecided  mistaken  median     90%    last
-         3        0          0      0.00%     0.00%  0.040s  0.040s  0.040s
+    agreed  stalled  disagreed  undecided  mistaken   median      90%     last
+         3        0          0      0.00%     0.00%  0.0400s  0.0400s  0.0400s
 
     Disagreements: none
 

@@ -39,3 +39,14 @@ test "quantiles come from the sorted times" {
     == "0.250s 1.000s 2.000s 3.000s"
   expect time_quantiles([], [0.5]) is none
 }
+
+fn written(time: Duration) -> Text? { time_quantiles([time], [0.5])?.join("") }
+
+test written {
+  1us      => "0.000001s"
+  999us    => "0.000999s"
+  1234us   => "0.00123s"
+  99_940us => "0.0999s"
+  100ms    => "0.100s"
+  1h       => "3600.000s"
+}
