@@ -166,9 +166,24 @@ fn Simulation.step(edit self) -> Bool {
 }
 
 fn Simulation.start_poll(edit self, asker: NodeId) {
+  // The poll has one timer, which is set for that same poll.
+  claim Network<Event>.schedule.calls.size == 1
   claim before Network<Event>.schedule(_, wait, event) {
-    event is :timeout(_, _) and wait == old @setup.poll_timeout
+    event is :timeout(id, poll_number)
+      and id == asker
+      and poll_number == old @honest[asker].node.polls_started + 1
+      and wait == old @setup.poll_timeout
   }
+
+  // The sample is drawn from all of the other nodes, including the liars.
+  claim before sampling.pick_peers(_, left_out, node_count, _) {
+    left_out == asker and node_count == old @setup.node_count
+  }
+
+  claim last sampling.pick_peers returned sample
+    and @honest[asker].node.open_poll is some(poll)
+    and identical(poll.asked, sample)
+    and not poll.asked.has(asker)
 
   // Each peer in the sample is sent one query, with what the asker prefers now.
   claim @honest[asker].node.open_poll is some(poll)
