@@ -96,6 +96,9 @@ pub fn run(setup: Setup, seed: Int) -> Outcome uses nothing {
   claim before Simulation.outcome(_, _) { last Simulation.step returned false }
   claim last Simulation.outcome returned outcome and identical(result, outcome)
 
+  // An answer reaches a node in no other way.
+  claim never uses Node.receive except [Simulation.deliver_answer]
+
   // Only a poll's timer is spared the network's loss and delays.
   claim never uses Network.schedule except [Simulation.start_poll]
 
@@ -154,6 +157,28 @@ fn Simulation.new(setup: Setup, seed: Int) -> Simulation {
 
 // Handles the next event, or returns false if the run is over.
 fn Simulation.step(edit self) -> Bool {
+  // A run isn't cut short, so a stall is never made up.
+  claim before Network<Event>.next_event(_, deadline) { deadline == old @setup.time_limit }
+  claim result
+    == (old @undecided_count > 0
+      and any Network<Event>.next_event returned next { next is not none })
+  claim old @undecided_count == 0 or Network<Event>.next_event.calls.size == 1
+
+  // Whatever arrives is handed on.
+  claim after Network<Event>.next_event(_, _) returned next {
+    match next {
+      some(:query(query)) => Simulation.answer_query(query: query) called
+      some(:answer(asker, answer)) => Simulation.deliver_answer(asker: asker, answer: answer) called
+      some(:timeout(_, poll_number)) => Node.time_out(poll_number: poll_number) called
+      none => true
+    }
+  }
+
+  // An answer reaches its asker just as it arrived, so an old one can't pass for a new one.
+  claim before Simulation.deliver_answer(_, asker, answer) {
+    last Network<Event>.next_event returned next and next == Event.answer(asker, answer)
+  }
+
   if @undecided_count == 0 { return false }
   event = @network.next_event(@setup.time_limit) else return false
   match event {
@@ -230,6 +255,11 @@ fn Simulation.answer_query(edit self, query: Query) {
 }
 
 fn Simulation.deliver_answer(edit self, asker: NodeId, answer: Answer) {
+  claim Node.receive called
+  claim before Node.receive(node, received) {
+    received == answer and identical(node, old @honest[asker].node)
+  }
+
   match @update_node(asker, (edit node) => node.receive(answer)) {
     :counted => @answers.counted += 1
     :stale => @answers.stale += 1
