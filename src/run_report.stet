@@ -59,6 +59,8 @@ pub fn verdict(outcome: Outcome) -> Text {
 }
 
 fn camp_line(proposal: Proposal, members: [NodeId]) -> Text {
+  claim result.contains("decided {proposal_name(proposal)}: {id_ranges(members)}\n")
+
   "  decided {proposal_name(proposal)}: {id_ranges(members)}\n"
 }
 

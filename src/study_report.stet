@@ -67,6 +67,10 @@ fn percentage(part: Int, whole: Int) -> Text {
 
 // Each finding begins with the options that the run command needs, to repeat it in detail.
 fn options_for(choices: [Choice]) -> Text {
+  claim every choice in choices {
+    result.contains("--{choice.name} {shlex.quote(choice.value)} ")
+  }
+
   choices.map(choice => "--{choice.name} {shlex.quote(choice.value)} ").join("")
 }
 
@@ -75,20 +79,24 @@ fn disagreement_lines(row: Row) -> List<Text> {
 }
 
 pub fn disagreement_line(choices: [Choice], found: Disagreement) -> Text {
-  claim result.contains("--seed {found.seed}: ")
+  claim result.starts_with("{options_for(choices)}--seed {found.seed}:")
   claim every (proposal, size) in found.camp_sizes {
-    result.contains("{size} decided {proposal_name(proposal)}")
+    result.contains(" {size} decided {proposal_name(proposal)}")
   }
 
-  "{options_for(choices)}--seed {found.seed}: {camps(found)}"
+  "{options_for(choices)}--seed {found.seed}:{camps(found)}"
 }
 
 fn camps(found: Disagreement) -> Text {
-  found.camp_sizes.map(((proposal, size)) => "{size} decided {proposal_name(proposal)}").join(", ")
+  found.camp_sizes.map(((proposal, size)) => " {size} decided {proposal_name(proposal)}").join(",")
 }
 
 fn stall_line(row: Row) -> Text? {
   claim (result is none) == row.summary.stalled_seeds.is_empty()
+  claim if result is some(line) {
+    line.starts_with(options_for(row.choices))
+      and line.ends_with("--seed {id_ranges(row.summary.stalled_seeds)}")
+  }
 
   seeds = row.summary.stalled_seeds
   if seeds.is_empty() { none } else { "{options_for(row.choices)}--seed {id_ranges(seeds)}" }
