@@ -7,6 +7,13 @@
   another?** It decides the streak's proposal, since the spec says that consecutive wins decide.
 - **What is a stall?** A run in which some honest node is still undecided at the time limit. It
   might have decided later.
+- **Is confidence mistaken if liars win over every honest node?** Only honest nodes that differ count
+  as mistaken. So `study --start 1:0 --liars 150 --tactic stubborn` reports that its runs agreed and
+  0.00% were mistaken, though no honest node started with what they decided. The alternative is a
+  column that counts such runs.
+- **How large may a study be?** The spec sets no limit, and none is enforced. Memory grows with the
+  runs, so a million runs of 300 nodes need about 25 GB, and a study that runs out prints no report.
+  The alternatives are a limit on `--runs`, or approximate median and 90% times.
 
 ## Rules that must always hold
 1. A peer counts at most once in a poll, and only if it was asked.
@@ -36,7 +43,6 @@
 - Delays are uniform between the shortest and the longest. Delays, timeouts and the time limit have to
   be longer than zero.
 - A run ends at the last honest decision. A decision exactly at the time limit counts.
-- Deciding the liars' proposal isn't a disagreement, if every honest node does so.
 - Every case of a study uses the same seeds. `--vary` overrides the plain option of the same name.
 - A finding's options are quoted for a shell where they need it, as in `--timeout '1m 30s'`.
 - Median and 90% times are interpolated between neighboring decisions.

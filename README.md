@@ -25,13 +25,20 @@ Build it with `stet build`, which writes tmp/main.
     Stalls: none
 
 `agreed`, `stalled` and `disagreed` count runs, and one run can both stall and disagree. `undecided`
-and `mistaken` are shares of all the honest nodes. A node is mistaken if it's outside the largest
-group that decided alike in its run. The times are those of the nodes that did decide.
+and `mistaken` are shares of all the honest nodes. A node is mistaken if it decided, but not as the
+largest group in its run did. So if liars win over every honest node, the run has agreed and nobody is
+mistaken. The times are those of the nodes that did decide.
+
+A study keeps its runs in memory, at about 25 MB for each thousand runs of 300 nodes. Split a very long
+one into several, with different values of `--seed`. Work grows with the number of messages, so a run
+that stalls with very short polls, as with `--timeout 1ms`, can take minutes. Lower `--time-limit` to
+match.
 
 ## Look at one run
 
 Add the options from any of those lines to the study's own, without `--runs` and `--vary`. The same
-run happens again, and this time the nodes are named.
+run happens again, and this time the nodes are named. A line under `Stalls` may list several seeds, as
+in `--seed 1-3, 7`, so choose one of them.
 
     $ tmp/main run --liars 15 --streak 3 --seed 9
     Seed 9: 285 honest nodes and 15 liars (flatter). Sample 20, quorum 14, streak 3.
@@ -85,22 +92,28 @@ Proved of a node, for any answers and timeouts in any order:
 Proved of a run:
 - Every honest node follows the rules that were set, and a decision stands until the run ends. The
   outcome then has each node's own decision, or its lack of one.
-- A poll sends one query to each peer in its sample, with what the asker prefers at that time.
+- A poll's sample is drawn from all of the other nodes, including liars. Each peer in it is sent one
+  query, with what the asker prefers at that time, and the poll gets a timer of its own.
 - An honest peer that's handed a query answers once, with what it prefers then. A liar answers in its
   own name, as the table of tactics says, with the run's quorum and the honest nodes' true numbers.
 - Every query and answer is sent through the network. Only a poll's timer is spared its loss.
+- Each query that arrives is handed to its peer, and each answer to its asker, unchanged. A node gets
+  answers in no other way.
+- A run ends just when every honest node has decided, or the network has nothing more for it within
+  the time limit.
 
-Those proofs stop at the network. That it loses, copies and delays messages as it was set to, that
-just those that arrive are handed to their nodes, and that a run ends at the right time are only
-tested.
+Those proofs stop at the network. That it loses, copies and delays messages as it was set to, and
+hands out events in order until the time limit, is only tested. So is that a timer wakes the right node.
 
 Proved of the reports:
 - A run is judged to have disagreed just when two of its decisions differ, and to have agreed just
   when every honest node has the same one. `run` prints that verdict, and after a disagreement a line
-  for each proposal that was decided.
+  for each proposal that was decided, with its nodes.
 - A study sums up one run for each seed that was asked for, in each of its cases.
 - A study's list of disagreements has a line for every one of those runs that disagreed, and for no
-  other. The line has the seed, and the true number of nodes that decided each proposal.
+  other. The line has the case's options, the seed, and the true number of nodes that decided each
+  proposal.
+- A study's list of stalls has a line for each case that stalled, with its options and those seeds.
 - The whole report is printed. It depends on the options alone, and on no clock or other input.
 - Options that are valid separately are refused as a setup just when they conflict, and the default
   quorum is two thirds of the sample, rounded up.
@@ -109,7 +122,8 @@ Those proofs start from the parsed options and the cases that `--vary` makes. Pa
 cases and passing each option to its place in the setup are only tested. So are the numbers in the
 tables, the decision times, and how proposals, options and ranges of ids or seeds are spelled.
 
-Also only tested: that samples and `random` liars are uniform, and how the starting shares are rounded.
+Also only tested: that samples and `random` liars are uniform, and that the honest nodes start in the
+shares that were set, rounded as NOTES.md says.
 Whole runs are compared with a plain model, src/model.tests, on generated networks with every tactic.
 The model draws the same random numbers, and shares the code for samples and starting shares.
 
