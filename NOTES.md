@@ -1,12 +1,6 @@
 # Notes
 
 ## Open questions about the spec
-- **How many answers win a poll?** The spec doesn't say. Students set a quorum, which has to be more
-  than half of the sample, so that two proposals can never win the same poll.
-- **What does a node decide if its streak is for one proposal, and it has more confidence in
-  another?** It decides the streak's proposal, since the spec says that consecutive wins decide.
-- **What is a stall?** A run in which some honest node is still undecided at the time limit. It
-  might have decided later.
 - **Is confidence mistaken if liars win over every honest node?** Only honest nodes that differ count
   as mistaken. So `study --start 1:0 --liars 150 --tactic stubborn` reports that its runs agreed and
   0.00% were mistaken, though no honest node started with what they decided. The alternative is a
@@ -28,10 +22,12 @@
 - A poll ends as soon as a proposal has a quorum, so the rest of its answers are "too late". An answer
   that arrives exactly at the timeout is too late as well.
 - A poll that can no longer be won still waits for its last answer or its timeout.
-- The default quorum is two thirds of the sample, rounded up.
+- The quorum has to be more than half of the sample, so two proposals can never win the same poll. The
+  default is two thirds of the sample, rounded up.
 - A node's confidence in a proposal is the number of polls that it has won. A node changes its
   preference only for a proposal in which it has strictly more confidence.
 - A poll that another proposal wins starts a new streak, of one.
+- A node decides its streak's proposal, even if it has more confidence in another.
 - A node that has decided stops polling, and goes on answering with its decision.
 - All honest nodes start at time zero, and each starts its next poll as soon as the last one ends.
 - Nodes are numbered from 0: first those that start with A, then B and so on, and the liars last.
@@ -43,9 +39,12 @@
 - Delays are uniform between the shortest and the longest. Delays, timeouts and the time limit have to
   be longer than zero.
 - A run ends at the last honest decision. A decision exactly at the time limit counts.
+- A run has stalled if an honest node is still undecided at the time limit. It might have decided later.
+- A run's work has no limit.
 - Every case of a study uses the same seeds. `--vary` overrides the plain option of the same name.
 - A finding's options are quoted for a shell where they need it, as in `--timeout '1m 30s'`.
-- Median and 90% times are interpolated between neighboring decisions.
+- Median and 90% times are exact: they're taken from every decision, and interpolated between
+  neighboring ones.
 - Times are printed to the millisecond. One below 0.1s has three significant digits, down to the
   microsecond.
 - A report exits with 0, even if it finds stalls or disagreements. Bad options exit with 2.
