@@ -139,3 +139,23 @@ test "every time that's printed is within 0.5% of the truth, at any speed" (digi
     for time in times { expect (time - truth).abs() <= 0.005 * truth }
   })
 }
+
+// The cells under one heading of a study's table, from top to bottom.
+fn column(report: Str, heading: Str) -> List<Text> {
+  table_lines = report.split_text("\n\n").list()[1].lines()
+  at = table_lines[0].words().list().find(heading) else panic("there's no such column")
+  table_lines[1..].map(line => "{line.words().list()[at]}")
+}
+
+// Every honest node starts with A, and only liars bring in B.
+const besieged = "--start 1:0 --tactic stubborn --sample 5 --quorum 3 --streak 3"
+
+test "the nodes that liars win over are mistaken, and not those that held out" with scenarios {
+  with_tool(() => {
+    printed = run_command("study {besieged} --runs 2 --vary liars=0,100,135").stdout
+    expect column(printed, "mistaken") == ["0.00%", "74.00%", "97.88%"]
+
+    all_won_over = run_command("study --start 1:0 --liars 150 --tactic stubborn --runs 1").stdout
+    expect column(all_won_over, "mistaken") == ["100.00%"]
+  })
+}
