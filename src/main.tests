@@ -1,4 +1,5 @@
 // These tests run the real main on a simulated machine.
+import random
 import server/scenarios { CommandResult, run_command }
 
 fn with_tool(scene: fn()) { scenarios.run(main, autostart: false, scene) }
@@ -157,5 +158,42 @@ test "the nodes that liars win over are mistaken, and not those that held out" w
 
     all_won_over = run_command("study --start 1:0 --liars 150 --tactic stubborn --runs 1").stdout
     expect column(all_won_over, "mistaken") == ["100.00%"]
+  })
+}
+
+// A small network, in which a share is often zero or rounds down to no node, and runs often stall.
+fn drawn_options(seed: u32) -> Text {
+  var rng = random.new(seed)
+  nodes = rng.between(4, 12)
+  shares = List.filled_by(rng.between(1, 3), _ => ["0", "1", "9"][rng.below(3)])
+  "--nodes {nodes} --liars {rng.below(nodes)} --start 1:{shares.join(":")} "
+    + "--tactic {["random", "stubborn", "balance", "flatter"][rng.below(4)]} "
+    + "--sample {rng.between(1, 3)} --streak {rng.between(1, 2)} --time-limit 400ms"
+}
+
+data Tally { proposal: Text, started: Int, decided: Int }
+
+// The proposals' rows in a run's table.
+fn tallies(report: Str) -> List<Tally> {
+  report.split_text("\n\n").list()[2].lines().filter_map(line => {
+    [proposal, started, decided] = line.words().list() else return none
+    Tally { proposal, started: try started.to_int(), decided: try decided.to_int() }
+  })
+}
+
+test "a study's mistaken share is what the tables of its runs add up to" (seed: u32)
+    with scenarios {
+  options = drawn_options(seed)
+  with_tool(() => {
+    var honest = 0, mistaken = 0
+    for run_seed in 1..=3 {
+      rows = tallies(run_command("run {options} --seed {run_seed}").stdout)
+      right = rows.filter(row => row.started > 0).map(row => row.decided).max() else 0
+      honest += rows.sum(row => row.started)
+      mistaken += rows.sum(row => row.decided) - right
+    }
+
+    expect column(run_command("study {options} --runs 3").stdout, "mistaken")
+      == ["{(100.0 * F64(mistaken) / F64(honest)).to_fixed(2)}%"]
   })
 }

@@ -27,6 +27,16 @@ pub spec fn Outcome.camp_size(self, proposal: Proposal) -> Int {
   @fates.count(fate => fate.decision?.proposal == proposal)
 }
 
+// Some honest node started with this proposal.
+pub spec fn Outcome.has_starter(self, proposal: Proposal) -> Bool {
+  any fate in @fates { fate.started_with == proposal }
+}
+
+// How many nodes decided a proposal that no honest node started with.
+pub spec fn Outcome.misled_count(self) -> Int {
+  @fates.count(fate => fate.decision is some(decision) and not @has_starter(decision.proposal))
+}
+
 // Each proposal that was decided, with the nodes that decided it.
 pub fn Outcome.camps(self) -> Map<Proposal, List<NodeId>> {
   claim every proposal: Proposal, node: NodeId {

@@ -81,6 +81,9 @@ pub fn summarize(outcomes: [Outcome]) -> Summary {
   claim result.undecided_count
     == outcomes.sum(outcome => outcome.fates.count(fate => fate.decision is none))
 
+  // However many nodes the liars win over, that never makes a study look better than it was.
+  claim result.mistaken_count >= outcomes.sum(outcome => outcome.misled_count())
+
   disagreements = outcomes.filter(outcome => outcome.has_disagreement()).map(disagreement_in)
   Summary {
     agreed_count: outcomes.count(outcome => outcome.has_agreed()),
