@@ -1,10 +1,6 @@
 # Notes
 
 ## Open questions about the spec
-- **Is confidence mistaken if liars win over every honest node?** Only honest nodes that differ count
-  as mistaken. So `study --start 1:0 --liars 150 --tactic stubborn` reports that its runs agreed and
-  0.00% were mistaken, though no honest node started with what they decided. The alternative is a
-  column that counts such runs.
 - **How large may a study be?** The spec sets no limit, and none is enforced. Memory grows with the
   runs, so a million runs of 300 nodes need about 25 GB, and a study that runs out prints no report.
   The alternatives are a limit on `--runs`, or approximate median and 90% times.
@@ -16,7 +12,9 @@
 4. A node decides when one proposal has won enough polls in a row, and never sooner.
 5. A node never changes its decision.
 6. Every disagreement between honest nodes is reported, and none is made up.
-7. The same options and seed always give the same report.
+7. The same options and seed always give the same report. A seed that a student wrote down still gives
+   the same run: the same decisions, times and messages.
+8. A node that decided a proposal which no honest node started with always counts as mistaken.
 
 ## Other rules
 - A poll ends as soon as a proposal has a quorum, so the rest of its answers are "too late". An answer

@@ -25,9 +25,11 @@ Build it with `stet build`, which writes tmp/main.
     Stalls: none
 
 `agreed`, `stalled` and `disagreed` count runs, and one run can both stall and disagree. `undecided`
-and `mistaken` are shares of all the honest nodes. A node is mistaken if it decided, but not as the
-largest group in its run did. So if liars win over every honest node, the run has agreed and nobody is
-mistaken. The times are those of the nodes that did decide.
+and `mistaken` are shares of all the honest nodes. The times are those of the nodes that did decide.
+
+A node is mistaken if it decided, and isn't in its run's largest group among those that decided a
+proposal which some honest node started with. If there's no such group, every node that decided is
+mistaken. So with `--start 1:1:0`, if 2 decide A, 7 B and 12 C, then 14 are mistaken.
 
 A study keeps its runs in memory, at about 25 MB for each thousand runs of 300 nodes. Split a very long
 one into several, with different values of `--seed`. Work grows with the number of messages, so a run

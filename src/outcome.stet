@@ -91,6 +91,20 @@ pub fn Outcome.has_agreed(self) -> Bool {
   not @has_stalled() and not @has_disagreement()
 }
 
+// The nodes that decided, apart from the largest camp whose proposal an honest node started with.
+pub fn Outcome.mistaken_count(self) -> Int {
+  spec decided = @fates.count(fate => fate.decision is not none)
+  claim every fate in @fates { result <= decided - @camp_size(fate.started_with) }
+  claim result == decided
+    or any fate in @fates { result == decided - @camp_size(fate.started_with) }
+
+  claim result >= @misled_count()
+
+  camps = @camps()
+  largest = @fates.map(fate => camps.get(fate.started_with)?.size else 0).max() else 0
+  @decisions().size - largest
+}
+
 pub fn Outcome.decisions(self) -> List<Decision> { @fates.filter_map(fate => fate.decision) }
 
 pub fn Outcome.decision_times(self) -> List<Duration> {

@@ -24,7 +24,7 @@ pub data Summary {
   disagreements: List<Disagreement>,
   honest_count: Int,  // This and the next two count nodes, over all of the runs.
   undecided_count: Int,
-  mistaken_count: Int,  // They decided against the largest camp of their run.
+  mistaken_count: Int,
   decision_times: List<Duration>,
 }
 
@@ -80,6 +80,7 @@ pub fn summarize(outcomes: [Outcome]) -> Summary {
   claim result.decision_times == outcomes.flat_map(outcome => outcome.decision_times())
   claim result.undecided_count
     == outcomes.sum(outcome => outcome.fates.count(fate => fate.decision is none))
+  claim result.mistaken_count == outcomes.sum(outcome => outcome.mistaken_count())
 
   // However many nodes the liars win over, that never makes a study look better than it was.
   claim result.mistaken_count >= outcomes.sum(outcome => outcome.misled_count())
@@ -91,7 +92,7 @@ pub fn summarize(outcomes: [Outcome]) -> Summary {
     disagreements,
     honest_count: outcomes.sum(outcome => outcome.fates.size),
     undecided_count: outcomes.sum(outcome => outcome.undecided().size),
-    mistaken_count: disagreements.sum(found => found.mistaken_count()),
+    mistaken_count: outcomes.sum(outcome => outcome.mistaken_count()),
     decision_times: outcomes.flat_map(outcome => outcome.decision_times()),
   }
 }
@@ -102,9 +103,4 @@ fn disagreement_in(outcome: Outcome) -> Disagreement {
 
   camp_sizes = outcome.camps().map((proposal, members) => (proposal, Int(members.size)))
   Disagreement { seed: outcome.seed, camp_sizes: camp_sizes.sorted() }
-}
-
-fn Disagreement.mistaken_count(self) -> Int {
-  sizes = @camp_sizes.map(camp => camp.1)
-  sizes.sum() - (sizes.max() else panic("a disagreement has at least two camps"))
 }
