@@ -58,6 +58,10 @@ in `--seed 1-3, 7`, so choose one of them.
     Messages:  162560 sent, 0 lost, 0 duplicated
     Answers:   78068 counted, 3178 too late, 0 repeated
 
+A run is misled if an honest node decided a proposal that no honest node started with, as the `started`
+column counts them. So a share that rounds down to no node is no start. A misled run still agrees,
+stalls or disagrees, and its verdict ends with `MISLED` and the nodes that decided each such proposal.
+
 ## Options
 
 `tmp/main study --help` lists them all, with their defaults.

@@ -197,3 +197,62 @@ test "a study's mistaken share is what the tables of its runs add up to" (seed: 
       == ["{(100.0 * F64(mistaken) / F64(honest)).to_fixed(2)}%"]
   })
 }
+
+// A's share rounds down to no node.
+test "a run can agree and be misled" with scenarios {
+  options = "--nodes 12 --liars 7 --sample 11 --quorum 7 --tactic balance --start 1:999 "
+    + "--streak 1 --min-delay 10ms --max-delay 10ms"
+  stdout = """
+    Seed 1: 5 honest nodes and 7 liars (balance). Sample 11, quorum 7, streak 1.
+
+    AGREED: every honest node decided the same proposal.
+    MISLED: honest nodes decided a proposal that no honest node started with.
+      decided A: 0-4
+
+    proposal  started  decided
+    A               0        5
+    B               5        0
+
+    Decisions: first 0.0200s, median 0.0200s, 90% 0.0200s, last 0.0200s
+    Polls:     5 started, 1.0 per honest node
+    Messages:  110 sent, 0 lost, 0 duplicated
+    Answers:   55 counted, 0 too late, 0 repeated
+
+    """
+  with_tool(() => {
+    expect run_command("run {options}") == CommandResult { stdout }
+  })
+}
+
+test "a misled run's verdict ends with the liars' proposals, in order" with scenarios {
+  options = "--nodes 20 --liars 12 --sample 3 --quorum 2 --tactic random --start 1:0:0 "
+    + "--streak 2 --time-limit 400ms --seed 16"
+  stdout = """
+    Seed 16: 8 honest nodes and 12 liars (random). Sample 3, quorum 2, streak 2.
+
+    DISAGREED: honest nodes decided different proposals.
+      decided A: 3
+      decided B: 2
+      decided C: 1
+    STALLED: not every honest node decided within the time limit.
+      undecided: 0, 4-7
+    MISLED: honest nodes decided a proposal that no honest node started with.
+      decided B: 2
+      decided C: 1
+
+    proposal  started  decided
+    A               8        1
+    B               0        1
+    C               0        1
+    none                     5
+
+    Decisions: first 0.171s, median 0.217s, 90% 0.350s, last 0.384s
+    Polls:     23 started, 2.9 per honest node
+    Messages:  132 sent, 0 lost, 0 duplicated
+    Answers:   51 counted, 6 too late, 0 repeated
+
+    """
+  with_tool(() => {
+    expect run_command("run {options}") == CommandResult { stdout }
+  })
+}

@@ -91,6 +91,27 @@ pub fn Outcome.has_agreed(self) -> Bool {
   not @has_stalled() and not @has_disagreement()
 }
 
+// The camps whose proposal no honest node started with.
+pub fn Outcome.misled_camps(self) -> Map<Proposal, List<NodeId>> {
+  claim every proposal: Proposal, node: NodeId {
+    (result.get(proposal) is some(members) and members.has(node))
+      == (@has_decided(node, proposal) and not @has_starter(proposal))
+  }
+
+  claim every _, members in result { members.size > 0 }
+
+  started = Set.of(@fates.map(fate => fate.started_with))
+  var camps = @camps()
+  camps.retain((proposal, _) => not started.has(proposal))
+  camps
+}
+
+pub fn Outcome.is_misled(self) -> Bool {
+  claim result == (@misled_count() > 0)
+
+  not @misled_camps().is_empty()
+}
+
 // The nodes that decided, apart from the largest camp whose proposal an honest node started with.
 pub fn Outcome.mistaken_count(self) -> Int {
   spec decided = @fates.count(fate => fate.decision is not none)

@@ -25,7 +25,7 @@ fn heading(setup: Setup, seed: Int) -> Text {
     + "Sample {rules.sample_size}, quorum {rules.quorum}, streak {rules.streak_to_decide}.\n"
 }
 
-// A run can both disagree and stall. Each finding names all of its nodes.
+// A run can disagree, stall and be misled, all at once. Each finding names all of its nodes.
 pub fn verdict(outcome: Outcome) -> Text {
   claim result.starts_with("AGREED") == outcome.has_agreed()
   claim result.starts_with("DISAGREED") == outcome.has_disagreement()
@@ -35,19 +35,19 @@ pub fn verdict(outcome: Outcome) -> Text {
     every proposal, members in outcome.camps() { result.contains(camp_line(proposal, members)) }
   }
 
+  claim result.ends_with(misled_finding(outcome))
   claim if outcome.has_stalled() {
-    result.ends_with("  undecided: {id_ranges(outcome.undecided())}\n")
-  }
-
-  if outcome.has_agreed() {
-    return "AGREED: every honest node decided the same proposal.\n"
+    result.ends_with("  undecided: {id_ranges(outcome.undecided())}\n" + misled_finding(outcome))
   }
 
   var text = ""
+  if outcome.has_agreed() {
+    text.add("AGREED: every honest node decided the same proposal.\n")
+  }
+
   if outcome.has_disagreement() {
     text.add("DISAGREED: honest nodes decided different proposals.\n")
-    camps = outcome.camps()
-    text.add(camps.keys().sorted().map(proposal => camp_line(proposal, camps[proposal])).join(""))
+    text.add(camp_lines(outcome.camps()))
   }
 
   if outcome.has_stalled() {
@@ -55,7 +55,24 @@ pub fn verdict(outcome: Outcome) -> Text {
     text.add("  undecided: {id_ranges(outcome.undecided())}\n")
   }
 
-  text
+  text + misled_finding(outcome)
+}
+
+fn misled_finding(outcome: Outcome) -> Text {
+  claim if outcome.is_misled() { result.starts_with("MISLED") } else { result.is_empty() }
+  claim every proposal, members in outcome.misled_camps() {
+    result.contains(camp_line(proposal, members))
+  }
+
+  if not outcome.is_misled() { return "" }
+  "MISLED: honest nodes decided a proposal that no honest node started with.\n"
+    + camp_lines(outcome.misled_camps())
+}
+
+fn camp_lines(camps: Map<Proposal, List<NodeId>>) -> Text {
+  claim every proposal, members in camps { result.contains(camp_line(proposal, members)) }
+
+  camps.keys().sorted().map(proposal => camp_line(proposal, camps[proposal])).join("")
 }
 
 fn camp_line(proposal: Proposal, members: [NodeId]) -> Text {
