@@ -15,7 +15,7 @@
 7. The same options and seed always give the same report. A seed that a student wrote down still gives
    the same run: the same decisions, times and messages.
 8. A node that decided a proposal which no honest node started with always counts as mistaken.
-9. Every misled run is reported, and none is made up.
+9. Every misled run is reported, by `run` and by `study`, and none is made up.
 
 ## Other rules
 - A poll ends as soon as a proposal has a quorum, so the rest of its answers are "too late". An answer

@@ -27,6 +27,10 @@ Build it with `stet build`, which writes tmp/main.
 `agreed`, `stalled` and `disagreed` count runs, and one run can both stall and disagree. `undecided`
 and `mistaken` are shares of all the honest nodes. The times are those of the nodes that did decide.
 
+If any case has a proposal that no honest node starts with, as `--start 1:0` does, liars may mislead a
+run into deciding it. The study then has a column `misled`, which counts those runs, and a last list,
+`Misled`, with their seeds.
+
 A node is mistaken if it decided, and isn't in its run's largest group among those that decided a
 proposal which some honest node started with. If there's no such group, every node that decided is
 mistaken. So with `--start 1:1:0`, if 2 decide A, 7 B and 12 C, then 14 are mistaken.
@@ -39,8 +43,8 @@ match.
 ## Look at one run
 
 Add the options from any of those lines to the study's own, without `--runs` and `--vary`. The same
-run happens again, and this time the nodes are named. A line under `Stalls` may list several seeds, as
-in `--seed 1-3, 7`, so choose one of them.
+run happens again, and this time the nodes are named. A line under `Stalls` or `Misled` may list
+several seeds, as in `--seed 1-3, 7`, so choose one of them.
 
     $ tmp/main run --liars 15 --streak 3 --seed 9
     Seed 9: 285 honest nodes and 15 liars (flatter). Sample 20, quorum 14, streak 3.

@@ -63,14 +63,22 @@ fn report_study(options: Options, plan: Plan) -> Text {
         options.seed,
         plan.runs,
         sweep.cases(options, plan.vary).map(case => {
-          Row { choices: case.choices, summary: study.run(case.setup, options.seed, plan.runs) }
+          Row {
+            choices: case.choices,
+            can_be_misled: case.setup.can_be_misled(),
+            summary: study.run(case.setup, options.seed, plan.runs),
+          }
         }),
       )
   }
 
   plan.check_seeds(options.seed)
   rows = sweep.cases(options, plan.vary).map(case => {
-    Row { choices: case.choices, summary: study.run(case.setup, options.seed, plan.runs) }
+    Row {
+      choices: case.choices,
+      can_be_misled: case.setup.can_be_misled(),
+      summary: study.run(case.setup, options.seed, plan.runs),
+    }
   })
 
   study_report.describe(options.seed, plan.runs, rows)

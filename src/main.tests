@@ -1,6 +1,7 @@
 // These tests run the real main on a simulated machine.
 import random
 import server/scenarios { CommandResult, run_command }
+import ./wording { id_ranges }
 
 fn with_tool(scene: fn()) { scenarios.run(main, autostart: false, scene) }
 
@@ -49,12 +50,14 @@ test "study prints its report" with scenarios {
   stdout = """
     3 runs, from seed 7.
 
-    agreed  stalled  disagreed  undecided  mistaken   median      90%     last
-         3        0          0      0.00%     0.00%  0.0400s  0.0400s  0.0400s
+    agreed  stalled  disagreed  misled  undecided  mistaken   median      90%     last
+         3        0          0       0      0.00%     0.00%  0.0400s  0.0400s  0.0400s
 
     Disagreements: none
 
     Stalls: none
+
+    Misled: none
 
     """
   with_tool(() => {
@@ -72,7 +75,7 @@ test "a study only uses seeds that can be run again" with scenarios {
 test "study compares the values of --vary, and refuses a bad one" with scenarios {
   with_tool(() => {
     compared = run_command("study {tiny} --runs 2 --time-limit 1s --vary loss=0,100")
-    expect compared.stdout.ends_with("Stalls:\n  --loss 100 --seed 1-2\n")
+    expect compared.stdout.ends_with("Stalls:\n  --loss 100 --seed 1-2\n\nMisled: none\n")
     expect run_command("study {tiny} --vary loss=0,101") == CommandResult {
       exit_code: 2,
       stderr: "snowball: --loss: has to be a percentage, from 0 to 100 (see --help)\n",
@@ -254,5 +257,150 @@ test "a misled run's verdict ends with the liars' proposals, in order" with scen
     """
   with_tool(() => {
     expect run_command("run {options}") == CommandResult { stdout }
+  })
+}
+
+test "a study counts and lists its misled runs" with scenarios {
+  options = "{besieged} --runs 2 --vary liars=0,100,135"
+  stdout = """
+    2 runs of each case, from seed 1.
+
+    liars  agreed  stalled  disagreed  misled  undecided  mistaken  median     90%    last
+        0       2        0          0       0      0.00%     0.00%  0.334s  0.379s  0.439s
+      100       0        0          2       2      0.00%    74.00%  0.733s  1.288s  1.736s
+      135       0        0          2       2      0.00%    97.88%  0.509s  0.731s  0.971s
+
+    Disagreements:
+      --liars 100 --seed 1: 61 decided A, 139 decided B
+      --liars 100 --seed 2: 43 decided A, 157 decided B
+      --liars 135 --seed 1: 5 decided A, 160 decided B
+      --liars 135 --seed 2: 2 decided A, 163 decided B
+
+    Stalls: none
+
+    Misled:
+      --liars 100 --seed 1-2
+      --liars 135 --seed 1-2
+
+    """
+  with_tool(() => {
+    expect run_command("study {options}") == CommandResult { stdout }
+  })
+}
+
+test "liars who win everyone over only mislead if no honest node started with them" with scenarios {
+  options = "--liars 150 --tactic stubborn --runs 3 --vary start=1:0,99:1"
+  stdout = """
+    3 runs of each case, from seed 1.
+
+    start  agreed  stalled  disagreed  misled  undecided  mistaken  median     90%    last
+      1:0       3        0          0       3      0.00%   100.00%  2.007s  2.159s  2.313s
+     99:1       3        0          0       0      0.00%     0.00%  1.962s  2.096s  2.266s
+
+    Disagreements: none
+
+    Stalls: none
+
+    Misled:
+      --start 1:0 --seed 1-3
+
+    """
+  with_tool(() => {
+    expect run_command("study {options}") == CommandResult { stdout }
+  })
+}
+
+test "the largest camp is mistaken if only liars brought in its proposal" with scenarios {
+  options = "--nodes 30 --liars 9 --sample 3 --quorum 2 --streak 2 --tactic stubborn --runs 3 "
+    + "--vary start=1:1:0,1:1:1"
+  stdout = """
+    3 runs of each case, from seed 1.
+
+    start  agreed  stalled  disagreed  misled  undecided  mistaken  median     90%    last
+    1:1:0       0        0          3       3      0.00%    63.49%  0.497s  0.897s  1.406s
+    1:1:1       2        0          1       0      0.00%     1.59%  0.307s  0.512s  0.691s
+
+    Disagreements:
+      --start 1:1:0 --seed 1: 2 decided A, 7 decided B, 12 decided C
+      --start 1:1:0 --seed 2: 10 decided B, 11 decided C
+      --start 1:1:0 --seed 3: 6 decided B, 15 decided C
+      --start 1:1:1 --seed 3: 1 decided B, 20 decided C
+
+    Stalls: none
+
+    Misled:
+      --start 1:1:0 --seed 1-3
+
+    """
+  with_tool(() => {
+    expect run_command("study {options}") == CommandResult { stdout }
+  })
+}
+
+test "a study that could have been misled says that it wasn't" with scenarios {
+  options = "--nodes 30 --sample 5 --start 1:0 --tactic silent --time-limit 2s --runs 2 "
+    + "--vary liars=0,20"
+  stdout = """
+    2 runs of each case, from seed 1.
+
+    liars  agreed  stalled  disagreed  misled  undecided  mistaken  median     90%    last
+        0       2        0          0       0      0.00%     0.00%  1.296s  1.370s  1.463s
+       20       0        2          0       0    100.00%     0.00%       -       -       -
+
+    Disagreements: none
+
+    Stalls:
+      --liars 20 --seed 1-2
+
+    Misled: none
+
+    """
+  with_tool(() => {
+    expect run_command("study {options}") == CommandResult { stdout }
+  })
+}
+
+// With 4 nodes, A's share of 1:4 rounds down to none.
+test "one case with a proposal that nobody starts with is enough for the column" with scenarios {
+  (nodes, is_shown) = each(("5,6", false), ("4,5", true), ("5,4", true))
+  with_tool(() => {
+    printed = run_command("study --sample 3 --start 1:4 --runs 1 --vary nodes={nodes}").stdout
+    expect printed.contains("  misled  ") == is_shown
+    expect printed.ends_with("\nMisled: none\n") == is_shown
+  })
+}
+
+test "run and study report just the runs that the tables show were misled" (seed: u32)
+    with scenarios {
+  options = drawn_options(seed)
+  with_tool(() => {
+    var misled_seeds = List<Int>(), has_unstarted = false
+    for run_seed in 1..=3 {
+      report = run_command("run {options} --seed {run_seed}").stdout
+      unstarted = tallies(report).filter(row => row.started == 0)
+      has_unstarted = not unstarted.is_empty()
+      expected = unstarted.filter(row => row.decided > 0).map(row => "  decided {row.proposal}")
+      if not expected.is_empty() { misled_seeds.push(run_seed) }
+
+      finding = report.split_text("\n\n").list()[1].cut_text("MISLED").1
+      expect (finding is none) == expected.is_empty()
+      if finding is some(text) {
+        expect text.lines()[1..].map(line => "{line.cut(':').0}") == expected
+      }
+    }
+
+    printed = run_command("study {options} --runs 3").stdout
+    if has_unstarted {
+      listed = if misled_seeds.is_empty() {
+        " none"
+      } else {
+        "\n  --seed {id_ranges(misled_seeds)}"
+      }
+
+      expect printed.ends_with("\n\nMisled:{listed}\n")
+      expect column(printed, "misled") == ["{misled_seeds.size}"]
+    } else {
+      expect not printed.lower_ascii().contains("misled")
+    }
   })
 }

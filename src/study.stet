@@ -22,6 +22,7 @@ pub data Summary {
   agreed_count: Int,
   stalled_seeds: List<Int>,
   disagreements: List<Disagreement>,
+  misled_seeds: List<Int>,
   honest_count: Int,  // This and the next two count nodes, over all of the runs.
   undecided_count: Int,
   mistaken_count: Int,
@@ -67,9 +68,11 @@ pub fn summarize(outcomes: [Outcome]) -> Summary {
     any outcome in outcomes { found.is_true_of(outcome) }
   }
 
-  // The same goes for stalls.
+  // The same goes for stalls, and for misled runs.
   claim result.stalled_seeds
     == outcomes.filter(outcome => outcome.has_stalled()).map(outcome => outcome.seed)
+  claim result.misled_seeds
+    == outcomes.filter(outcome => outcome.is_misled()).map(outcome => outcome.seed)
   claim result.agreed_count == outcomes.count(outcome => outcome.has_agreed())
 
   // Each run is counted somewhere.
@@ -90,6 +93,7 @@ pub fn summarize(outcomes: [Outcome]) -> Summary {
     agreed_count: outcomes.count(outcome => outcome.has_agreed()),
     stalled_seeds: outcomes.filter(outcome => outcome.has_stalled()).map(outcome => outcome.seed),
     disagreements,
+    misled_seeds: outcomes.filter(outcome => outcome.is_misled()).map(outcome => outcome.seed),
     honest_count: outcomes.sum(outcome => outcome.fates.size),
     undecided_count: outcomes.sum(outcome => outcome.undecided().size),
     mistaken_count: outcomes.sum(outcome => outcome.mistaken_count()),

@@ -18,6 +18,7 @@ test "a summary counts a run that stalls and disagrees as both" {
       Disagreement { seed: 3, camp_sizes: [(0, 1), (1, 1), (2, 1)] },
       Disagreement { seed: 4, camp_sizes: [(0, 1), (1, 1)] },
     ],
+    misled_seeds: [],
     honest_count: 12,
     undecided_count: 2,
     mistaken_count: 3,

@@ -5,7 +5,7 @@ import ./study { Disagreement, Summary }
 import ./sweep { Choice }
 import ./wording { id_ranges, proposal_name, time_quantiles }
 
-pub data Row { choices: List<Choice>, summary: Summary }
+pub data Row { choices: List<Choice>, can_be_misled: Bool, summary: Summary }
 
 // Every row has choices for the same options.
 pub fn describe(first_seed: Int, run_count: Int, rows: [Row]) -> Text {
@@ -19,41 +19,70 @@ pub fn describe(first_seed: Int, run_count: Int, rows: [Row]) -> Text {
     }
   }
 
-  // The two lists end the report, and hold nothing else.
+  // The lists end the report, and hold nothing else.
   spec disagreements = rows.flat_map(row => {
     row.summary.disagreements.map(found => disagreement_line(row.choices, found))
   })
 
-  spec stalls = rows.filter_map(stall_line)
-  claim result.ends_with(listing("Disagreements", disagreements) + "\n" + listing("Stalls", stalls))
+  spec stalls = rows.filter_map(row => seeds_line(row.choices, row.summary.stalled_seeds))
+  claim result.ends_with(
+    listing("Disagreements", disagreements) + "\n" + listing("Stalls", stalls) + misled_list(rows)
+  )
 
   each_case = if rows.size > 1 { " of each case" } else { "" }
-  [
-    "{run_count.with_noun("run", "runs")}{each_case}, from seed {first_seed}.\n",
-    summary_table(rows),
-    section("Disagreements", rows.flat_map(disagreement_lines)),
-    section("Stalls", rows.filter_map(stall_line)),
-  ].join("\n")
+  heading = "{run_count.with_noun("run", "runs")}{each_case}, from seed {first_seed}.\n"
+  disagreement_list = section("Disagreements", rows.flat_map(disagreement_lines))
+  stall_list =
+    section("Stalls", rows.filter_map(row => seeds_line(row.choices, row.summary.stalled_seeds)))
+
+  prove every row in rows {
+    every found in row.summary.disagreements {
+      disagreement_list.contains(entry(disagreement_line(row.choices, found)))
+    }
+  }
+
+  "{heading}\n{summary_table(rows)}\n{disagreement_list}\n{stall_list}{misled_list(rows)}"
 }
 
-const columns: List<Text> = [
-  "agreed", "stalled", "disagreed", "undecided", "mistaken", "median", "90%", "last",
-]
+// One case that can be misled is enough for the column and the list, even if no run was.
+fn shows_misled(rows: [Row]) -> Bool { rows.any(row => row.can_be_misled) }
+
+// This begins with the blank line that sets it apart.
+fn misled_list(rows: [Row]) -> Text {
+  spec lines = rows.filter_map(row => seeds_line(row.choices, row.summary.misled_seeds))
+  claim if any row in rows { row.can_be_misled } {
+    result == "\n" + listing("Misled", lines)
+  } else {
+    result.is_empty()
+  }
+
+  if not shows_misled(rows) { return "" }
+  "\n"
+    + section("Misled", rows.filter_map(row => seeds_line(row.choices, row.summary.misled_seeds)))
+}
 
 fn summary_table(rows: [Row]) -> Text {
-  header = rows[0].choices.map(choice => choice.name) + columns
-  body = rows.map(row => row.choices.map(choice => choice.value) + cells(row.summary))
+  with_misled = shows_misled(rows)
+  header = rows[0].choices.map(choice => choice.name) + columns(with_misled)
+  body = rows.map(row => row.choices.map(choice => choice.value) + cells(row.summary, with_misled))
   unicode.format_table([header] + body, List.filled(header.size, unicode.Align.right))
 }
 
-fn cells(summary: Summary) -> List<Text> {
-  counts: List<Text> = [
+fn columns(with_misled: Bool) -> List<Text> {
+  var names: List<Text> = ["agreed", "stalled", "disagreed"]
+  if with_misled { names.push("misled") }
+  names + ["undecided", "mistaken", "median", "90%", "last"]
+}
+
+fn cells(summary: Summary, with_misled: Bool) -> List<Text> {
+  var counts: List<Text> = [
     "{summary.agreed_count}",
     "{summary.stalled_seeds.size}",
     "{summary.disagreements.size}",
-    percentage(summary.undecided_count, summary.honest_count),
-    percentage(summary.mistaken_count, summary.honest_count),
   ]
+  if with_misled { counts.push("{summary.misled_seeds.size}") }
+  counts.push(percentage(summary.undecided_count, summary.honest_count))
+  counts.push(percentage(summary.mistaken_count, summary.honest_count))
   counts + (time_quantiles(summary.decision_times, [0.5, 0.9, 1.0]) else ["-", "-", "-"])
 }
 
@@ -91,15 +120,13 @@ fn camps(found: Disagreement) -> Text {
   found.camp_sizes.map(((proposal, size)) => " {size} decided {proposal_name(proposal)}").join(",")
 }
 
-fn stall_line(row: Row) -> Text? {
-  claim (result is none) == row.summary.stalled_seeds.is_empty()
+fn seeds_line(choices: [Choice], seeds: [Int]) -> Text? {
+  claim (result is none) == seeds.is_empty()
   claim if result is some(line) {
-    line.starts_with(options_for(row.choices))
-      and line.ends_with("--seed {id_ranges(row.summary.stalled_seeds)}")
+    line.starts_with(options_for(choices)) and line.ends_with("--seed {id_ranges(seeds)}")
   }
 
-  seeds = row.summary.stalled_seeds
-  if seeds.is_empty() { none } else { "{options_for(row.choices)}--seed {id_ranges(seeds)}" }
+  if seeds.is_empty() { none } else { "{options_for(choices)}--seed {id_ranges(seeds)}" }
 }
 
 pub spec fn entry(line: [u8]) -> [u8] { "  " + line + "\n" }

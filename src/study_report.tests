@@ -1,7 +1,7 @@
 import ./study { summary_of }
 
 test "the report lists each disagreement and stall by its seed" {
-  row = Row { choices: [], summary: summary_of(["111", "1-1", "202", "1-0"]) }
+  row = Row { choices: [], can_be_misled: false, summary: summary_of(["111", "1-1", "202", "1-0"]) }
   expect describe(1, 4, [row]) == """
     4 runs, from seed 1.
 
@@ -20,7 +20,11 @@ test "the report lists each disagreement and stall by its seed" {
 
 test "each case has a row, and its findings say which case they're from" {
   rows = [("0", "01"), ("90", "--"), ("5", "21")].map(((value, nodes)) => {
-    Row { choices: [Choice { name: "loss", value }], summary: summary_of([nodes]) }
+    Row {
+      choices: [Choice { name: "loss", value }],
+      can_be_misled: false,
+      summary: summary_of([nodes]),
+    }
   })
 
   expect describe(1, 1, rows) == """
@@ -61,7 +65,11 @@ test percentage {
 test "a long list of findings is printed in full, for each case" {
   runs = List.filled_by(600, index => ["01", "1-", "11"][index % 3])
   rows = ["0", "5"].map(value => {
-    Row { choices: [Choice { name: "loss", value }], summary: summary_of(runs) }
+    Row {
+      choices: [Choice { name: "loss", value }],
+      can_be_misled: false,
+      summary: summary_of(runs),
+    }
   })
 
   var disagreements = "", stalls = ""
