@@ -102,6 +102,8 @@ Proved of a node, for any answers and timeouts in any order:
 Proved of a run:
 - Every honest node follows the rules that were set, and a decision stands until the run ends. The
   outcome then has each node's own decision, or its lack of one.
+- The outcome has as many nodes starting with each proposal as the `started` column counts. If every
+  proposal has one, the run isn't misled.
 - A poll's sample is drawn from all of the other nodes, including liars. Each peer in it is sent one
   query, with what the asker prefers at that time, and the poll gets a timer of its own.
 - An honest peer that's handed a query answers once, with what it prefers then. A liar answers in its
@@ -119,18 +121,26 @@ Proved of the reports:
 - A run is judged to have disagreed just when two of its decisions differ, and to have agreed just
   when every honest node has the same one. `run` prints that verdict, and after a disagreement a line
   for each proposal that was decided, with its nodes.
+- A run is judged to be misled just when an honest node decided a proposal that none started with.
+  `run` then ends its verdict with `MISLED`, and a line for each such proposal with its nodes.
+- A run's mistaken nodes are counted by the rule above, and are never fewer than those that decided a
+  proposal which no honest node started with. A study adds up those counts.
 - A study sums up one run for each seed that was asked for, in each of its cases.
 - A study's list of disagreements has a line for every one of those runs that disagreed, and for no
   other. The line has the case's options, the seed, and the true number of nodes that decided each
   proposal.
 - A study's list of stalls has a line for each case that stalled, with its options and those seeds.
+- So does its list of misled runs, whose seeds are just those that are misled when they're run alone.
+  That list ends the report just when a case has a proposal that no honest node starts with, and no
+  other study has a misled run.
 - The whole report is printed. It depends on the options alone, and on no clock or other input.
 - Options that are valid separately are refused as a setup just when they conflict, and the default
   quorum is two thirds of the sample, rounded up.
 
 Those proofs start from the parsed options and the cases that `--vary` makes. Parsing them, making the
-cases and passing each option to its place in the setup are only tested. So are the numbers in the
-tables, the decision times, and how proposals, options and ranges of ids or seeds are spelled.
+cases and passing each option to its place in the setup are only tested. So are the columns and
+numbers in the tables, the decision times, the order of a verdict's proposals, that `MISLED` lists no
+others, and how proposals, options and ranges of ids or seeds are spelled.
 
 Also only tested: that samples and `random` liars are uniform, and that the honest nodes start in the
 shares that were set, rounded as NOTES.md says.

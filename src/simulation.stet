@@ -55,7 +55,7 @@ type Event = query(Query) | answer(asker: NodeId, Answer) | timeout(asker: NodeI
 type Participant { node: Node, started_with: Proposal, last_poll_ended: Duration = 0s }
 
 fn Participant.fate(self) -> Fate {
-  claim result.decision?.proposal == @node.belief.decision
+  claim result.decision?.proposal == @node.belief.decision and result.started_with == @started_with
 
   decision = @node.belief.decision.map(proposal => Decision { proposal, time: @last_poll_ended })
   Fate { started_with: @started_with, polls_started: @node.polls_started, decision }
@@ -78,6 +78,13 @@ type Simulation {
   claim identical(@network.conditions, @setup.conditions)
   claim every participant in @honest { participant.node.rules == @setup.rules }
 
+  // Nodes only prefer the proposals that were set, and remember which they started with.
+  claim @support.size == @setup.shares.size
+  claim every participant in @honest { participant.node.belief.preference < @support.size }
+  claim every proposal, count in @setup.starting_support() {
+    count == @honest.count(participant => participant.started_with == proposal)
+  }
+
   // The running totals are never stale. Liars steer by the first, and the second ends the run.
   claim every proposal, count in @support {
     count == @honest.count(participant => participant.node.belief.preference == proposal)
@@ -94,6 +101,22 @@ type Simulation {
 // Runs until every honest node has decided, or the time limit has passed.
 pub fn run(setup: Setup, seed: Int) -> Outcome uses nothing {
   claim result.seed == seed and result.fates.size == setup.honest_count()
+
+  // The outcome's starts are those that the `started` column counts.
+  claim every proposal, count in setup.starting_support() {
+    count == result.fates.count(fate => fate.started_with == proposal)
+  }
+
+  // A study leaves out its list of misled runs on the strength of this.
+  claim if result.is_misled() { setup.can_be_misled() } by {
+    spec starts = setup.starting_support()
+    prove every proposal, count in starts { count == 0 or result.has_starter(proposal) }
+    prove if not starts.has(0) {
+      every fate in result.fates {
+        if fate.decision is some(decision) { result.has_starter(decision.proposal) }
+      }
+    }
+  }
 
   // The outcome is read once the run is over, and isn't changed afterward.
   claim before Simulation.outcome(_, _) { last Simulation.step returned false }
@@ -114,6 +137,11 @@ pub fn run(setup: Setup, seed: Int) -> Outcome uses nothing {
 fn Simulation.outcome(self, seed: Int) -> Outcome {
   claim result.fates.size == @honest.size and every id, participant in @honest {
     result.fates[id].decision?.proposal == participant.node.belief.decision
+      and result.fates[id].started_with == participant.started_with
+  }
+
+  claim every fate in result.fates {
+    if fate.decision is some(decision) { decision.proposal < @setup.shares.size }
   }
 
   fates = @honest.map(participant => participant.fate())
@@ -132,6 +160,7 @@ fn Simulation.new(setup: Setup, seed: Int) -> Simulation {
       participant.node.rules == setup.rules
         and participant.node.belief.decision is none
         and participant.node.belief.preference < proposal
+        and participant.started_with == participant.node.belief.preference
     }
 
     invariant every earlier in 0..proposal {

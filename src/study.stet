@@ -51,6 +51,17 @@ pub fn run(setup: Setup, first_seed: Int, run_count: Count) -> Summary {
       and found.is_true_of(simulation.run(setup, found.seed))
   }
 
+  // The misled seeds are just those that are misled when they're run alone.
+  claim every index in 0..run_count {
+    result.misled_seeds.has(first_seed + index)
+      == simulation.run(setup, first_seed + index).is_misled()
+  }
+
+  claim every seed in result.misled_seeds { first_seed <= seed < first_seed + run_count }
+
+  // None is hidden by a report that has no list for them.
+  claim setup.can_be_misled() or result.misled_seeds.is_empty()
+
   summarize(parallel.filled_by(run_count, index => simulation.run(setup, first_seed + index)))
 }
 
