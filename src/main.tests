@@ -404,3 +404,12 @@ test "run and study report just the runs that the tables show were misled" (seed
     }
   })
 }
+
+test "a run or a study that's too large for memory is refused" with scenarios {
+  (command, option) =
+    each(("study --runs 99999999999", "--runs"), ("run --nodes 99999999999", "--nodes"))
+  with_tool(() => {
+    refused = run_command(command)
+    expect refused.exit_code == 2 and refused.stdout == "" and refused.stderr.contains(option)
+  })
+}
