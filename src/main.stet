@@ -15,6 +15,9 @@ type Command =
 
 Command is cli.Cli
 
+// A case's runs are all kept in memory, so none is started that's over the limit.
+claim before study.run(setup, _, run_count) { setup.node_count * run_count <= 30_000_000 }
+
 fn report(command: Command) -> Text uses nothing {
   claim if succeeds {
     result == match command {
@@ -40,6 +43,9 @@ fn report_run(options: Options) -> Text {
 
 fn report_study(options: Options, plan: Plan) -> Text {
   claim if succeeds { result.starts_with(plan.runs.with_noun("run", "runs")) }
+
+  // A study that's refused is refused at once, even if only its last case is at fault.
+  claim if fails { study.run never called }
 
   // Whichever case and seed it happens in, a disagreement is in the report.
   claim if succeeds {

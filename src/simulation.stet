@@ -10,9 +10,11 @@ import ./sampling
 // For each proposal, its share of the honest nodes at the start.
 pub type Shares = List<u32> where it.size >= 2 and it.any(share => share > 0)
 
+pub type NodeCount = Int where 1 <= it <= 100_000, "has to be from 1 to 100,000"
+
 // The honest nodes have the lowest ids, and the liars have the rest.
 pub data Setup {
-  node_count: Size,
+  node_count: NodeCount,
   liar_count: Size,
   tactic: Tactic,
   shares: Shares,
