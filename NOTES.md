@@ -1,9 +1,7 @@
 # Notes
 
 ## Open questions about the spec
-- **How large may a study be?** The spec sets no limit, and none is enforced. Memory grows with the
-  runs, so a million runs of 300 nodes need about 25 GB, and a study that runs out prints no report.
-  The alternatives are a limit on `--runs`, or approximate median and 90% times.
+None.
 
 ## Rules that must always hold
 1. A peer counts at most once in a poll, and only if it was asked.
@@ -40,10 +38,12 @@
 - A run ends at the last honest decision. A decision exactly at the time limit counts.
 - A run has stalled if an honest node is still undecided at the time limit. It might have decided later.
 - A run's work has no limit.
-- Every case of a study uses the same seeds. `--vary` overrides the plain option of the same name.
+- Every case of a study uses the same seeds. `--vary` overrides the plain option of the same name,
+  which still has to be in its own range.
 - A finding's options are quoted for a shell where they need it, as in `--timeout '1m 30s'`.
 - Median and 90% times are exact: they're taken from every decision, and interpolated between
   neighboring ones.
 - Times are printed to the millisecond. One below 0.1s has three significant digits, down to the
   microsecond.
+- A number that doesn't fit in 64 bits is refused as out of range, without naming a limit.
 - A report exits with 0, even if it finds stalls or disagreements. Bad options exit with 2.

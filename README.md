@@ -35,10 +35,14 @@ A node is mistaken if it decided, and isn't in its run's largest group among tho
 proposal which some honest node started with. If there's no such group, every node that decided is
 mistaken. So with `--start 1:1:0`, if 2 decide A, 7 B and 12 C, then 14 are mistaken.
 
-A study keeps its runs in memory, at about 25 MB for each thousand runs of 300 nodes. Split a very long
-one into several, with different values of `--seed`. Work grows with the number of messages, so a run
-that stalls with very short polls, as with `--timeout 1ms`, can take minutes. Lower `--time-limit` to
-match.
+`--nodes` can be 100,000 at most, in both commands. In each case of a study, nodes times runs can be
+30,000,000 at most, which is 100,000 runs of 300 nodes. Anything larger is refused before any run
+starts, so split it into several studies, with different values of `--seed`. A case at that limit takes
+about 2.5 GB, and keeps 240 MB of decision times until the study ends.
+
+Those limits don't bound the time or the memory that a very large sample needs. Work grows with the
+number of messages, so a run of 100,000 nodes can take minutes. So can one that stalls with very short
+polls, as with `--timeout 1ms`. Lower `--time-limit` to match.
 
 ## Look at one run
 
@@ -136,6 +140,8 @@ Proved of the reports:
 - The whole report is printed. It depends on the options alone, and on no clock or other input.
 - Options that are valid separately are refused as a setup just when they conflict, and the default
   quorum is two thirds of the sample, rounded up.
+- No case is run whose nodes times runs are over 30,000,000, and the check refuses no smaller one. A
+  study that's refused has run none of its cases.
 
 Those proofs start from the parsed options and the cases that `--vary` makes. Parsing them, making the
 cases and passing each option to its place in the setup are only tested. So are the columns and
@@ -147,8 +153,8 @@ shares that were set, rounded as NOTES.md says.
 Whole runs are compared with a plain model, src/model.tests, on generated networks with every tactic.
 The model draws the same random numbers, and shares the code for samples and starting shares.
 
-Checked as the program runs: each option's range, before any run starts, and that no answer comes from
-a peer that wasn't asked. The proofs cover calls that return, so they don't rule out a panic, running
-out of memory or a run that never ends.
+Checked as the program runs: each option's range, including the limit on `--nodes`, before any run
+starts, and that no answer comes from a peer that wasn't asked. The proofs cover calls that return, so
+they don't rule out a panic, running out of memory or a run that never ends.
 
 Nothing proves that honest nodes agree. Snowball doesn't promise that, and it's what you're measuring.

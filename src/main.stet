@@ -78,8 +78,11 @@ fn report_study(options: Options, plan: Plan) -> Text {
       )
   }
 
+  cases = sweep.cases(options, plan.vary)
+  for case in cases { plan.check_size(case.setup.node_count) }
   plan.check_seeds(options.seed)
-  rows = sweep.cases(options, plan.vary).map(case => {
+
+  rows = cases.map(case => {
     Row {
       choices: case.choices,
       can_be_misled: case.setup.can_be_misled(),

@@ -413,3 +413,39 @@ test "a run or a study that's too large for memory is refused" with scenarios {
     expect refused.exit_code == 2 and refused.stdout == "" and refused.stderr.contains(option)
   })
 }
+
+test "too many nodes are refused by both commands, even when they're varied" with scenarios {
+  command = each(
+    "run --nodes 100001",
+    "study --nodes 100001 --runs 1",
+    "study --runs 1 --vary nodes=50,100001",
+    "run --nodes {Int.max_value()}",
+  )
+  stderr = "snowball: --nodes must be 1 to 100000 (see --help)\n"
+  with_tool(() => {
+    expect run_command(command) == CommandResult { exit_code: 2, stderr }
+  })
+}
+
+test "a study is refused if any of its cases is too large" with scenarios {
+  options = each(
+    "--runs 100001",
+    "--runs 10000 --vary nodes=50,3001",
+    "--runs 10000 --vary nodes=3001,50",
+    "--nodes 100000 --runs 301",
+    "--runs {Int.max_value()} --seed 2",
+  )
+  stderr = "snowball: a case's --nodes times --runs can be 30,000,000 at most, "
+    + "so split the study by --seed (see --help)\n"
+  with_tool(() => {
+    expect run_command("study {options}") == CommandResult { exit_code: 2, stderr }
+  })
+}
+
+test "a study's size goes by the nodes of its cases, and not by a --nodes that they override"
+    with scenarios {
+  with_tool(() => {
+    printed = run_command("study --nodes 100000 --sample 1 --streak 1 --runs 301 --vary nodes=2")
+    expect printed.stdout.starts_with("301 runs, from seed 1.\n")
+  })
+}

@@ -4,10 +4,10 @@ import ./belief { Count }
 import ./liars { Tactic }
 import ./network { Conditions, Percent, Wait }
 import ./node { Rules }
-import ./simulation { Setup, Shares }
+import ./simulation { NodeCount, Setup, Shares }
 
 pub data Options {
-  nodes: Count = 300,         // how many nodes there are, including liars
+  nodes: NodeCount = 300,     // how many nodes there are, including liars
   liars: Size = 0,            // how many of them lie
   tactic: Tactic = :flatter,  // how they lie
   // each proposal's share of the honest nodes at the start
@@ -31,9 +31,12 @@ pub Options is cli.Cli {
   duplication as "--duplication PERCENT"
 }
 
+// The upper limit depends on the nodes, so Plan.check_size tests it.
+pub type RunCount = Int where it >= 1
+
 // What a study adds to a run's options.
 pub data Plan {
-  runs: Count = 100,  // how many seeds to try, counting up from --seed
+  runs: RunCount = 100,  // how many seeds to try, counting up from --seed
   // compare an option's values, as in liars=0,30,60. Repeat it to try every combination
   vary: List<(Text, Text)> = [],
 }
@@ -64,9 +67,17 @@ pub table Conflict    | message: LogLine {
   quorum_too_small    | "--quorum has to be more than half of --sample"
   quorum_too_large    | "--quorum can't be more than --sample"
   delays_out_of_order | "--min-delay can't be more than --max-delay"
+  too_many_runs       | "a case's --nodes times --runs can be 30,000,000 at most, so split the study by --seed"
   too_few_seeds       | "--seed is too large to leave a seed for each of --runs"
   cannot_vary         | "--vary has to name one of run's options, other than seed, as in --vary loss=0,5"
   varied_twice        | "--vary names the same option twice"
+}
+
+// A study keeps all of a case's runs in memory.
+pub fn Plan.check_size(self, node_count: NodeCount) {
+  claim succeeds == (node_count * @runs <= 30_000_000)
+
+  if @runs > 30_000_000 / node_count { fail Conflict.too_many_runs }
 }
 
 // Each seed of a study has to be one that the run command accepts.

@@ -42,6 +42,7 @@ fn conflict_in(line: Str) -> Conflict? {
 test conflict_in {
   "--liars 299"       => none
   "--liars 300"       => :no_honest_node
+  "--nodes 100000"    => none
   "--nodes 21"        => none
   "--nodes 20"        => :sample_too_large
   "--quorum 10"       => :quorum_too_small
@@ -69,4 +70,18 @@ test "a value that's out of range is refused" {
     "--start 1:",
   )
   expect options_from(line) fails cli.Error { .. }
+}
+
+fn is_small_enough(node_count: NodeCount, runs: RunCount) -> Bool {
+  Plan { runs }.check_size(node_count) catch _ { return false }
+  true
+}
+
+test is_small_enough {
+  300, 100_000 => true
+  300, 100_001 => false
+  100_000, 300 => true
+  100_000, 301 => false
+  3001, 9996   => true
+  3001, 9997   => false
 }

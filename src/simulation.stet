@@ -10,7 +10,7 @@ import ./sampling
 // For each proposal, its share of the honest nodes at the start.
 pub type Shares = List<u32> where it.size >= 2 and it.any(share => share > 0)
 
-pub type NodeCount = Int where 1 <= it <= 100_000, "has to be from 1 to 100,000"
+pub type NodeCount = Int where 1 <= it <= 100_000
 
 // The honest nodes have the lowest ids, and the liars have the rest.
 pub data Setup {

@@ -43,3 +43,12 @@ diff study again
 "$PROGRAM" run --liars 15 --streak 3 --seed 9 > out
 expect_line out '^  decided B: 169$'
 expect_line out '^Answers:   78068 counted, 3178 too late, 0 repeated$'
+
+# The most nodes and the largest case are accepted. One short poll for each node keeps them quick.
+hasty="--sample 1 --streak 1 --start 1:0 --tactic stubborn"
+"$PROGRAM" run $hasty --nodes 100000 --liars 1000 > out
+expect_line out '^A  +99000 '
+expect_line out '^MISLED'
+"$PROGRAM" study $hasty --runs 100000 --liars 200 > study
+expect_line study '^ +0 +0 +100000 +100000 '
+expect_line study '^  --seed 1-100000$'
