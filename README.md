@@ -37,7 +37,7 @@ mistaken. So with `--start 1:1:0`, if 2 decide A, 7 B and 12 C, then 14 are mist
 
 `--nodes` can be 100,000 at most, in both commands. In each case of a study, nodes times runs can be
 30,000,000 at most, which is 100,000 runs of 300 nodes. Anything larger is refused before any run
-starts, so split it into several studies, with different values of `--seed`. A case at that limit takes
+starts. Split a longer study into several, with different values of `--seed`. A case at the limit takes
 about 2.5 GB, and keeps 240 MB of decision times until the study ends.
 
 Those limits don't bound the time or the memory that a very large sample needs. Work grows with the
@@ -134,9 +134,9 @@ Proved of the reports:
   other. The line has the case's options, the seed, and the true number of nodes that decided each
   proposal.
 - A study's list of stalls has a line for each case that stalled, with its options and those seeds.
-- So does its list of misled runs, whose seeds are just those that are misled when they're run alone.
-  That list ends the report just when a case has a proposal that no honest node starts with, and no
-  other study has a misled run.
+- Its list of misled runs has the same form, with just the seeds that are misled when they're run
+  alone. That list ends the report just when a case has a proposal that no honest node starts with,
+  and no other study has a misled run.
 - The whole report is printed. It depends on the options alone, and on no clock or other input.
 - Options that are valid separately are refused as a setup just when they conflict, and the default
   quorum is two thirds of the sample, rounded up.

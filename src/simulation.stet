@@ -51,7 +51,11 @@ pub fn Setup.starting_support(self) -> Support {
 }
 
 // Liars can only mislead a run if there's a proposal that no honest node starts with.
-pub fn Setup.can_be_misled(self) -> Bool { @starting_support().has(0) }
+pub fn Setup.can_be_misled(self) -> Bool {
+  claim result == not every count in @starting_support() { count > 0 }
+
+  @starting_support().has(0)
+}
 
 type Event = query(Query) | answer(asker: NodeId, Answer) | timeout(asker: NodeId, poll_number: Int)
 type Participant { node: Node, started_with: Proposal, last_poll_ended: Duration = 0s }
