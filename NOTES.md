@@ -14,6 +14,10 @@ None.
    the same run: the same decisions, times and messages.
 8. A node that decided a proposal which no honest node started with always counts as mistaken.
 9. Every misled run is reported, by `run` and by `study`, and none is made up.
+10. Explaining a run never changes it. It's the very run that `run` and `study` have for those options
+    and that seed, whatever is followed and whatever the step.
+11. An explanation is true and whole. Every poll is counted exactly once, and a node's rows are the
+    polls that it really had, leading to the decision that the verdict gives it.
 
 ## Other rules
 - A poll ends as soon as a proposal has a quorum, so the rest of its answers are "too late". An answer
@@ -45,5 +49,10 @@ None.
   neighboring ones.
 - Times are printed to the millisecond. One below 0.1s has three significant digits, down to the
   microsecond.
+- An undecided node always has an open poll, even if that only started at the time limit.
+- The limits on `--every` and `--follow` are on what's typed. The default step may be below a
+  ten-thousandth of the time limit, and the default may follow more than 1,000 nodes.
+- `--follow` allows spaces around an id or a range, but not inside one. `3-3` is node 3.
+- Two rows of an explanation can show the same time, if they're less than a millisecond apart.
 - A number that doesn't fit in 64 bits is refused as out of range, without naming a limit.
 - A report exits with 0, even if it finds stalls or disagreements. Bad options exit with 2.
