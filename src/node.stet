@@ -72,14 +72,15 @@ spec fn is_awaited(poll: Poll, answer: Answer) -> Bool {
 }
 
 // A poll is won as soon as a proposal has a quorum, and fails if all have answered without one.
-pub fn Node.receive(edit self, answer: Answer) -> Receipt {
-  claim (result is :counted) == (old @open_poll is some(poll) and is_awaited(poll, answer))
-  claim if result is not :counted { identical(self, old self) }
+// If the answer ends its poll, that poll is returned too.
+pub fn Node.receive(edit self, answer: Answer) -> (Receipt, Poll?) {
+  claim (result.0 is :counted) == (old @open_poll is some(poll) and is_awaited(poll, answer))
+  claim if result.0 is not :counted { identical(self, old self) }
 
   // An answer to a poll that has a result never counts.
-  claim if answer.poll_number <= old @belief.history.size { result is :stale }
+  claim if answer.poll_number <= old @belief.history.size { result.0 is :stale }
 
-  claim if result is :counted and old @open_poll is some(poll) {
+  claim if result.0 is :counted and old @open_poll is some(poll) {
     if poll.backers(answer.proposal) + 1 == @rules.quorum {
       @belief.history == old @belief.history + [:won(answer.proposal)]
     } else if poll.answers.size + 1 == @rules.sample_size {
@@ -89,8 +90,13 @@ pub fn Node.receive(edit self, answer: Answer) -> Receipt {
     }
   }
 
-  // An open poll remembers each peer that it has counted, and gains no others.
-  claim if result is :counted and old @open_poll is some(before) and @open_poll is some(after) {
+  // A poll is returned just when it ends.
+  claim (result.1 is not none) == (old @open_poll is not none and @open_poll is none)
+
+  // Open or ended, a poll remembers each peer that it has counted, and gains no others.
+  claim if result.0 is :counted
+      and old @open_poll is some(before)
+      and (@open_poll else result.1) is some(after) {
     after.asked == before.asked and every peer: NodeId {
       if peer == answer.peer {
         after.answers.get(peer) == answer.proposal
@@ -100,31 +106,32 @@ pub fn Node.receive(edit self, answer: Answer) -> Receipt {
     }
   }
 
-  edit poll = @open_poll else return :stale
+  edit poll = @open_poll else return (:stale, none)
   receipt = poll.record(answer)
-  if receipt is not :counted { return receipt }
+  if receipt is not :counted { return (receipt, none) }
 
   if poll.votes_for(answer.proposal) >= @rules.quorum {
     @belief.record(:won(answer.proposal))
-    @open_poll = none
   } else if poll.has_every_answer() {
     @belief.record(:failed)
-    @open_poll = none
+  } else {
+    return (:counted, none)
   }
 
-  :counted
+  (:counted, @open_poll.take())
 }
 
-// Fails that poll, unless it has already ended.
-pub fn Node.time_out(edit self, poll_number: Int) {
+// Fails that poll and returns it, unless it has already ended.
+pub fn Node.time_out(edit self, poll_number: Int) -> ignorable Poll? {
   claim if old @open_poll is some(poll) and poll.number == poll_number {
-    @belief.history == old @belief.history + [:failed] and @belief.streak == 0
+    @belief.history == old @belief.history + [:failed]
+      and @belief.streak == 0
+      and identical(result, old @open_poll)
   } else {
-    identical(self, old self)
+    identical(self, old self) and result is none
   }
 
-  if @open_poll is some(poll) and poll.number == poll_number {
-    @belief.record(:failed)
-    @open_poll = none
-  }
+  if @open_poll?.number != poll_number { return none }
+  @belief.record(:failed)
+  @open_poll.take()
 }

@@ -5,7 +5,7 @@ const small_rules = Rules { sample_size: 3, quorum: 2, streak_to_decide: 2 }
 fn Node.ask(edit self) { _ = @start_poll(Set.of([1, 2, 3])) }
 
 fn Node.hear(edit self, poll_number: Int, peer: NodeId, proposal: Proposal) -> ignorable Receipt {
-  @receive(Answer { poll_number, peer, proposal })
+  @receive(Answer { poll_number, peer, proposal }).0
 }
 
 // A node that started with proposal 0, has seen 1 win its first poll, and has opened its second.
@@ -52,6 +52,21 @@ test "a timeout resets the streak, unless it's for an earlier poll" {
   expect node.belief.streak == 1 and not node.needs_poll()
   node.time_out(2)
   expect node.belief.streak == 0 and node.needs_poll()
+}
+
+test "a poll is returned once, when it ends, with the answer that ended it" {
+  var node = one_win_from_deciding()
+  expect node.receive(Answer { poll_number: 2, peer: 1, proposal: 1 }).1 is none
+  expect node.receive(Answer { poll_number: 2, peer: 3, proposal: 1 }).1?.votes_for(1) == 2
+  expect node.receive(Answer { poll_number: 2, peer: 2, proposal: 1 }).1 is none
+  expect node.time_out(2) is none
+}
+
+test "a poll that times out is returned with the answers that it had" {
+  var node = one_win_from_deciding()
+  node.hear(2, 1, 0)
+  expect node.time_out(1) is none
+  expect node.time_out(2)?.votes_for(0) == 1
 }
 
 // Snowball as the spec words it, worked out again from the whole log of polls at each step.

@@ -4,7 +4,7 @@ import ./liars { Liars, Query, Support, Tactic, follows_tactic }
 import ./network { Conditions, Network, Wait }
 import ./node { Node, Rules }
 import ./outcome { AnswerCounts, Decision, Fate, Outcome }
-import ./poll { Answer, NodeId, Proposal }
+import ./poll { Answer, NodeId, Poll, Proposal }
 import ./sampling
 
 // For each proposal, its share of the honest nodes at the start.
@@ -58,6 +58,10 @@ pub fn Setup.can_be_misled(self) -> Bool {
 }
 
 type Event = query(Query) | answer(asker: NodeId, Answer) | timeout(asker: NodeId, poll_number: Int)
+
+// What one step of a run came to.
+pub type Progress = poll_ended(asker: NodeId, Poll) | no_poll_ended | run_over
+
 type Participant { node: Node, started_with: Proposal, last_poll_ended: Duration = 0s }
 
 fn Participant.fate(self) -> Fate {
@@ -125,7 +129,7 @@ pub fn run(setup: Setup, seed: Int) -> Outcome uses nothing {
   }
 
   // The outcome is read once the run is over, and isn't changed afterward.
-  claim before Simulation.outcome(_, _) { last Simulation.step returned false }
+  claim before Simulation.outcome(_, _) { last Simulation.step returned :run_over }
   claim last Simulation.outcome returned outcome and identical(result, outcome)
 
   // An answer reaches a node in no other way.
@@ -135,7 +139,7 @@ pub fn run(setup: Setup, seed: Int) -> Outcome uses nothing {
   claim never uses Network.schedule except [Simulation.start_poll]
 
   var simulation = Simulation.new(setup, seed)
-  while simulation.step() {}
+  while simulation.step() is not :run_over {}
 
   simulation.outcome(seed)
 }
@@ -193,11 +197,11 @@ fn Simulation.new(setup: Setup, seed: Int) -> Simulation {
   simulation
 }
 
-// Handles the next event, or returns false if the run is over.
-fn Simulation.step(edit self) -> Bool {
+// Handles the next event, unless the run is over.
+fn Simulation.step(edit self) -> Progress {
   // A run isn't cut short, so a stall is never made up.
   claim before Network<Event>.next_event(_, deadline) { deadline == old @setup.time_limit }
-  claim result
+  claim (result is not :run_over)
     == (old @undecided_count > 0
       and any Network<Event>.next_event returned next { next is not none })
   claim old @undecided_count == 0 or Network<Event>.next_event.calls.size == 1
@@ -217,15 +221,20 @@ fn Simulation.step(edit self) -> Bool {
     last Network<Event>.next_event returned next and next == Event.answer(asker, answer)
   }
 
-  if @undecided_count == 0 { return false }
-  event = @network.next_event(@setup.time_limit) else return false
+  if @undecided_count == 0 { return :run_over }
+  event = @network.next_event(@setup.time_limit) else return :run_over
   match event {
     :query(query) => @answer_query(query)
-    :answer(asker, answer) => @deliver_answer(asker, answer)
-    :timeout(asker, poll_number) => @update_node(asker, (edit node) => node.time_out(poll_number))
+    :answer(asker, answer) => {
+      if @deliver_answer(asker, answer) is some(poll) { return :poll_ended(asker, poll) }
+    }
+    :timeout(asker, poll_number) => {
+      ended = @update_node(asker, (edit node) => node.time_out(poll_number))
+      if take ended is some(poll) { return :poll_ended(asker, poll) }
+    }
   }
 
-  true
+  :no_poll_ended
 }
 
 fn Simulation.start_poll(edit self, asker: NodeId) {
@@ -292,22 +301,26 @@ fn Simulation.answer_query(edit self, query: Query) {
   }
 }
 
-fn Simulation.deliver_answer(edit self, asker: NodeId, answer: Answer) {
+// Returns the asker's poll, if this answer ends it.
+fn Simulation.deliver_answer(edit self, asker: NodeId, answer: Answer) -> Poll? {
   claim Node.receive called
   claim before Node.receive(node, received) {
     received == answer and identical(node, old @honest[asker].node)
   }
 
-  match @update_node(asker, (edit node) => node.receive(answer)) {
+  (receipt, ended) = @update_node(asker, (edit node) => node.receive(answer))
+  match receipt {
     :counted => @answers.counted += 1
     :stale => @answers.stale += 1
     :repeated => @answers.repeated += 1
     :unasked => panic("only a peer that was asked can answer, even if it lies")
   }
+
+  ended
 }
 
 // Passes an event to a node. If that ends its poll without a decision, the next starts at once.
-fn Simulation.update_node<R: Plain>(edit self, id: NodeId, update: fn(edit Node) -> R) -> R {
+fn Simulation.update_node<R: Owned>(edit self, id: NodeId, update: fn(edit Node) -> R) -> R {
   edit participant = @honest[id]
   was_polling = participant.node.open_poll is not none
   preference_before = participant.node.preference()

@@ -104,7 +104,7 @@ test "flatterers back what the asker prefers now, and not what it started with" 
   }
 
   var simulation = Simulation.new(setup, 1)
-  while simulation.honest[0].node.polls_started < 2 { expect simulation.step() }
+  while simulation.honest[0].node.polls_started < 2 { expect simulation.step() is not :run_over }
   expect simulation.honest[0].node.preference() == 1
 
   var backed = List<Proposal>()
@@ -162,7 +162,7 @@ test "the outcome has each decision as it was made, and the same again for the s
   setup = rough_setup(seed, tactic)
   var simulation = Simulation.new(setup, seed)
   var seen = List.filled<Decision?>(setup.honest_count(), none)
-  while simulation.step() {
+  while simulation.step() is not :run_over {
     for id, participant in simulation.honest {
       if seen[id] is none and participant.node.belief.decision is some(proposal) {
         seen[id] = Decision { proposal, time: simulation.network.now }
@@ -180,6 +180,27 @@ test "the outcome has each decision as it was made, and the same again for the s
 
   // A stall is only reported once the time is really up.
   if outcome.has_stalled() { expect simulation.network.now > 900ms }
+}
+
+test "the steps of a run hand over each poll that ends, once and in order" (
+  seed: u32,
+  tactic: Tactic,
+) {
+  setup = rough_setup(seed, tactic)
+  var simulation = Simulation.new(setup, seed), ended = List.filled(setup.honest_count(), 0)
+  loop {
+    match simulation.step() {
+      :poll_ended(asker, poll) => {
+        ended[asker] += 1
+        expect poll.number == ended[asker]
+      }
+      :no_poll_ended => {}
+      :run_over => break
+    }
+  }
+
+  expect ended
+    == run(setup, seed).fates.map(fate => fate.polls_started - Int(fate.decision is none))
 }
 
 test "a run has the same outcome as the plain model" (seed: u32) {
