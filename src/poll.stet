@@ -13,6 +13,9 @@ pub type Receipt =
   | repeated  // Its peer has already been counted in this poll.
   | unasked   // Its peer isn't in this poll's sample.
 
+// How a poll ended. One that failed is short if its missing answers could have won it.
+pub type Ending = won(Proposal) | split | short
+
 pub type Poll {
   pub readonly number: Int,
   pub readonly asked: Set<NodeId>,
@@ -41,6 +44,31 @@ pub fn Poll.votes_for(self, proposal: Proposal) -> Int {
 }
 
 pub fn Poll.has_every_answer(self) -> Bool { @answers.size == @asked.size }
+
+pub fn Poll.missing_count(self) -> Int { @asked.size - @answers.size }
+
+// Only a poll that timed out can fail with answers missing, so no other is short.
+pub fn Poll.ending(self, quorum: Size) -> Ending {
+  require quorum > 0
+  claim if result is :won(winner) {
+    @backers(winner) >= quorum
+  } else {
+    every proposal: Proposal { @backers(proposal) < quorum }
+  }
+
+  claim if result is not :won(_) {
+    (result is :short)
+      == any proposal: Proposal { @backers(proposal) + @asked.size - @answers.size >= quorum }
+  }
+
+  var most_votes = 0
+  for proposal, votes in @tally {
+    if votes >= quorum { return :won(proposal) }
+    most_votes = max(most_votes, votes)
+  }
+
+  if most_votes + @missing_count() >= quorum { :short } else { :split }
+}
 
 // Counts a peer's first answer to this poll, and ignores any other.
 pub fn Poll.record(edit self, answer: Answer) -> Receipt {

@@ -29,3 +29,21 @@ test "a peer that wasn't asked doesn't count" {
   expect poll.record(Answer { poll_number: 2, peer: 7, proposal: 0 }) == :unasked
   expect poll.votes_for(0) == 0
 }
+
+// Five peers are asked, and four make a quorum.
+fn ending_of(votes: List<Proposal>) -> Ending {
+  var poll = Poll.new(1, Set.of([0, 1, 2, 3, 4]))
+  for peer, proposal in votes { _ = poll.record(Answer { poll_number: 1, peer, proposal }) }
+  poll.ending(4)
+}
+
+test ending_of {
+  [1, 1, 1, 1]    => :won(1)
+  [0, 2, 2, 2, 2] => :won(2)
+  [0, 0, 0, 1, 1] => :split
+  [0, 0, 1, 1]    => :split  // It timed out, but the last answer couldn't have won it.
+  [0, 1, 2]       => :split
+  [0, 1, 1, 1]    => :short
+  [0, 1]          => :short
+  []              => :short
+}
