@@ -1,7 +1,9 @@
 // The snowball command: reads the options, runs the simulation and prints its report.
 import cli
 import io
-import ./options { Conflict, Options, Plan }
+import ./account
+import ./explain_report
+import ./options { Conflict, Focus, Options, Plan }
 import ./run_report
 import ./simulation
 import ./study { Disagreement }
@@ -10,8 +12,9 @@ import ./sweep
 
 // Simulates nodes that settle on a proposal by polling small random samples of their peers.
 type Command =
-  | run(Options)          // report on one seeded run in detail
-  | study(Options, Plan)  // count the stalls and disagreements in many seeded runs
+  | run(Options)             // report on one seeded run in detail
+  | study(Options, Plan)     // count the stalls and disagreements in many seeded runs
+  | explain(Options, Focus)  // report on one seeded run, and then go through it poll by poll
 
 Command is cli.Cli
 
@@ -23,12 +26,14 @@ fn report(command: Command) -> Text uses nothing {
     result == match command {
       :run(options) => report_run(options)
       :study(options, plan) => report_study(options, plan)
+      :explain(options, focus) => report_explain(options, focus)
     }
   }
 
   match command {
     :run(options) => report_run(options)
     :study(options, plan) => report_study(options, plan)
+    :explain(options, focus) => report_explain(options, focus)
   }
 }
 
@@ -39,6 +44,15 @@ fn report_run(options: Options) -> Text {
 
   setup = options.setup()
   run_report.describe(setup, simulation.run(setup, options.seed))
+}
+
+fn report_explain(options: Options, focus: Focus) -> Text {
+  // Options are refused before the run starts.
+  claim if fails { account.of_run never called }
+
+  setup = options.setup()
+  focus.check(setup)
+  explain_report.describe(setup, account.of_run(setup, options.seed, focus.step))
 }
 
 fn report_study(options: Options, plan: Plan) -> Text {

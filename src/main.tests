@@ -449,3 +449,71 @@ test "a study's size goes by the nodes of its cases, and not by a --nodes that t
     expect printed.stdout.starts_with("301 runs, from seed 1.\n")
   })
 }
+
+test "a row of an explanation includes what happens at exactly its time" with scenarios {
+  options = "--nodes 5 --liars 1 --tactic silent --start 3:1 --sample 4 --quorum 3 --streak 2 "
+    + "--min-delay 10ms --max-delay 10ms --timeout 30ms --time-limit 60ms --seed 1 "
+    + "--every 20ms"
+  stdout = """
+    Seed 1: 4 honest nodes and 1 liar (silent). Sample 4, quorum 3, streak 2.
+
+    STALLED: not every honest node decided within the time limit.
+      undecided: 0-2
+
+    proposal  started  decided
+    A               3        1
+    B               1        0
+    none                     3
+
+    Decisions: first 0.0400s, median 0.0400s, 90% 0.0400s, last 0.0400s
+    Polls:     11 started, 2.8 per honest node
+    Messages:  77 sent, 0 lost, 0 duplicated
+    Answers:   24 counted, 0 too late, 0 repeated
+
+    Over time:
+       time  prefer A  prefer B  decided A  decided B  won  split  short
+    0.0200s         4         0          0          0    1      0      0
+    0.0400s         4         0          1          0    1      0      3
+    0.0600s         4         0          1          0    3      0      0
+    Polls in all: 5 won, 0 split, 3 short, 3 open
+
+    """
+  with_tool(() => {
+    expect run_command("explain {options}") == CommandResult { stdout }
+  })
+}
+
+test "a step that's too short is refused" with scenarios {
+  (options, reason) = each(
+    ("--every 999us --time-limit 1s", ": has to be at least 1ms"),
+    ("--every 0s --time-limit 1s", ": has to be at least 1ms"),
+    ("--every 2ms", " can't be less than a ten-thousandth of --time-limit"),
+    ("--every 3ms --time-limit 30000001us", " can't be less than a ten-thousandth of --time-limit"),
+  )
+  stderr = "snowball: --every{reason} (see --help)\n"
+  with_tool(() => {
+    expect run_command("explain {options}") == CommandResult { exit_code: 2, stderr }
+  })
+}
+
+// The run ends at 40ms. The default step goes by that, and not by the time limit.
+test "the shortest and the longest steps are accepted" with scenarios {
+  (options, row_count) = each(
+    ("--every 3ms", 14),
+    ("--every 1ms --time-limit 10s", 40),
+    ("--every {1 << 60}us", 1),
+    ("--time-limit 1000h", 20),
+  )
+  with_tool(() => {
+    printed = run_command("explain {tiny} {options}").stdout
+    expect printed.lines().count(line => line.trim().starts_with("0.0")) == row_count
+  })
+}
+
+test "explain refuses what run does, in the same words" with scenarios {
+  options = each("--quorum 10", "--nodes 100001", "--liars 300", "--runs 5", "--timeout 0s")
+  with_tool(() => {
+    refused = run_command("explain {options}")
+    expect refused.exit_code == 2 and refused == run_command("run {options}")
+  })
+}

@@ -43,6 +43,15 @@ pub data Plan {
 
 pub Plan is cli.Cli { vary as "--vary OPTION=VALUES" }
 
+pub type Step = Duration where it >= 1ms, "has to be at least 1ms"
+
+// What an explanation adds to a run's options.
+pub data Focus {
+  step: Step?,  // the time between the table's rows (default: a round one that gives 20 at most)
+}
+
+pub Focus is cli.Cli { step as "--every TIME" }
+
 // Shares as they're typed, such as 60:40 or 1:1:1.
 pub data Ratio { shares: Shares }
 
@@ -71,6 +80,7 @@ pub table Conflict    | message: LogLine {
   too_few_seeds       | "--seed is too large to leave a seed for each of --runs"
   cannot_vary         | "--vary has to name one of run's options, other than seed, as in --vary loss=0,5"
   varied_twice        | "--vary names the same option twice"
+  step_too_short      | "--every can't be less than a ten-thousandth of --time-limit"
 }
 
 // A study keeps all of a case's runs in memory.
@@ -83,6 +93,14 @@ pub fn Plan.check_size(self, node_count: NodeCount) {
 // Each seed of a study has to be one that the run command accepts.
 pub fn Plan.check_seeds(self, first_seed: Size) {
   if Size.of(first_seed + @runs - 1) is none { fail Conflict.too_few_seeds }
+}
+
+pub fn Focus.check(self, setup: Setup) {
+  claim fails == (@step is some(step) and 10_000 * step.micros() < setup.time_limit.micros())
+
+  if @step is some(step) and step.micros() < setup.time_limit.micros().ceil_div(10_000) {
+    fail Conflict.step_too_short
+  }
 }
 
 pub fn Options.setup(self) -> Setup {

@@ -57,12 +57,19 @@ pub fn Setup.can_be_misled(self) -> Bool {
   @starting_support().has(0)
 }
 
-type Event = query(Query) | answer(asker: NodeId, Answer) | timeout(asker: NodeId, poll_number: Int)
+pub type Event =
+  | query(Query)
+  | answer(asker: NodeId, Answer)
+  | timeout(asker: NodeId, poll_number: Int)
 
 // What one step of a run came to.
 pub type Progress = poll_ended(asker: NodeId, Poll) | no_poll_ended | run_over
 
-type Participant { node: Node, started_with: Proposal, last_poll_ended: Duration = 0s }
+pub type Participant {
+  pub readonly node: Node,
+  started_with: Proposal,
+  last_poll_ended: Duration = 0s,
+}
 
 fn Participant.fate(self) -> Fate {
   claim result.decision?.proposal == @node.belief.decision and result.started_with == @started_with
@@ -71,13 +78,14 @@ fn Participant.fate(self) -> Fate {
   Fate { started_with: @started_with, polls_started: @node.polls_started, decision }
 }
 
-type Simulation {
-  setup: Setup,
-  honest: List<Participant>,
+// Other modules can step a run and look at it, but can't change it in any other way.
+pub type Simulation {
+  pub readonly setup: Setup,
+  pub readonly honest: List<Participant>,
   liars: Liars,
-  network: Network<Event>,
+  pub readonly network: Network<Event>,
   sampling_rng: Rng,
-  support: Support,
+  pub readonly support: Support,
   undecided_count: Int,
   answers: AnswerCounts = AnswerCounts {},
 }
@@ -144,7 +152,7 @@ pub fn run(setup: Setup, seed: Int) -> Outcome uses nothing {
   simulation.outcome(seed)
 }
 
-fn Simulation.outcome(self, seed: Int) -> Outcome {
+pub fn Simulation.outcome(self, seed: Int) -> Outcome {
   claim result.fates.size == @honest.size and every id, participant in @honest {
     result.fates[id].decision?.proposal == participant.node.belief.decision
       and result.fates[id].started_with == participant.started_with
@@ -159,7 +167,7 @@ fn Simulation.outcome(self, seed: Int) -> Outcome {
 }
 
 // Every honest node starts its first poll at time zero.
-fn Simulation.new(setup: Setup, seed: Int) -> Simulation {
+pub fn Simulation.new(setup: Setup, seed: Int) -> Simulation {
   claim identical(result.setup, setup)
 
   support = setup.starting_support()
@@ -198,7 +206,7 @@ fn Simulation.new(setup: Setup, seed: Int) -> Simulation {
 }
 
 // Handles the next event, unless the run is over.
-fn Simulation.step(edit self) -> Progress {
+pub fn Simulation.step(edit self) -> Progress {
   // A run isn't cut short, so a stall is never made up.
   claim before Network<Event>.next_event(_, deadline) { deadline == old @setup.time_limit }
   claim (result is not :run_over)

@@ -23,8 +23,12 @@ pub fn id_ranges(ids: [Int]) -> Text {
 // The time that has each fraction of `times` below it, or none if there are no times.
 pub fn time_quantiles(times: [Duration], fractions: [F64]) -> List<Text>? {
   quantiles = try sorted.quantiles(times.map(time => time.float_seconds()), fractions)
-  quantiles.map(seconds => "{seconds.to_fixed(decimal_places(seconds))}s")
+  quantiles.map(seconds_text)
 }
+
+pub fn time_text(time: Duration) -> Text { seconds_text(time.float_seconds()) }
+
+fn seconds_text(seconds: F64) -> Text { "{seconds.to_fixed(decimal_places(seconds))}s" }
 
 // A short time keeps three significant digits, down to the microsecond that the clock counts in.
 fn decimal_places(seconds: F64) -> Size {
