@@ -477,6 +477,164 @@ test "a row of an explanation includes what happens at exactly its time" with sc
     0.0600s         4         0          1          0    3      0      0
     Polls in all: 5 won, 0 split, 3 short, 3 open
 
+    Node 0 started with A, and is undecided.
+    poll    ended  A  B  missing  from liars  result  streak  prefers  confidence
+       1  0.0300s  2  1        1           0   short       0        A         0:0
+       2  0.0500s  3  0        1           0   won A       1        A         1:0
+       3        -  0  0        4           0    open       1        A         1:0
+
+    Node 3 started with B, and decided A at 0.0400s.
+    poll    ended  A  B  missing  from liars  result  streak  prefers  confidence
+       1  0.0200s  3  0        1           0   won A       1        A         1:0
+       2  0.0400s  3  0        1           0   won A       2        A         2:0
+
+    """
+  with_tool(() => {
+    expect run_command("explain {options}") == CommandResult { stdout }
+  })
+}
+
+test "explain shows how a node came to disagree" with scenarios {
+  options = "--liars 15 --streak 3 --seed 9"
+  stdout = """
+    Seed 9: 285 honest nodes and 15 liars (flatter). Sample 20, quorum 14, streak 3.
+
+    DISAGREED: honest nodes decided different proposals.
+      decided A: 0-168, 170-284
+      decided B: 169
+
+    proposal  started  decided
+    A             142      284
+    B             143        1
+
+    Decisions: first 0.903s, median 2.408s, 90% 2.608s, last 2.728s
+    Polls:     4064 started, 14.3 per honest node
+    Messages:  162560 sent, 0 lost, 0 duplicated
+    Answers:   78068 counted, 3178 too late, 0 repeated
+
+    Over time:
+      time  prefer A  prefer B  decided A  decided B  won  split  short
+    0.200s       143       142          0          0   33    252      0
+    0.400s       143       142          0          0   23    262      0
+    0.600s       147       138          0          0   29    256      0
+    0.800s       148       137          0          0   25    264      0
+    1.000s       153       132          0          1   46    259      0
+    1.200s       154       131          0          1   40    295      0
+    1.400s       161       124          0          1   53    311      0
+    1.600s       171       114          1          1   72    289      0
+    1.800s       180       105          3          1   82    240      0
+    2.000s       200        85         10          1  112    204      0
+    2.200s       232        53         35          1  210    118      0
+    2.400s       267        18        133          1  333     31      0
+    2.600s       283         2        251          1  191      0      0
+    2.728s       284         1        284          1   34      0      0
+    Polls in all: 1283 won, 2781 split, 0 short, 0 open
+
+    Node 0 started with A, and decided A at 2.491s.
+    poll   ended   A   B  missing  from liars  result  streak  prefers  confidence
+       1  0.165s  12   8        0           2   split       0        A         0:0
+       2  0.358s  10  10        0           1   split       0        A         0:0
+       3  0.517s  12   8        0           0   split       0        A         0:0
+       4  0.693s  12   8        0           2   split       0        A         0:0
+       5  0.863s  11   9        0           2   split       0        A         0:0
+       6  1.031s  12   8        0           3   split       0        A         0:0
+       7  1.212s  14   6        0           0   won A       1        A         1:0
+       8  1.401s   9  11        0           0   split       0        A         1:0
+       9  1.581s  11   9        0           1   split       0        A         1:0
+      10  1.759s  11   9        0           0   split       0        A         1:0
+      11  1.906s  14   6        0           3   won A       1        A         2:0
+      12  2.082s  13   7        0           2   split       0        A         2:0
+      13  2.224s  14   5        1           0   won A       1        A         3:0
+      14  2.367s  14   2        4           1   won A       2        A         4:0
+      15  2.491s  14   0        6           1   won A       3        A         5:0
+
+    Node 169 started with B, and decided B at 0.903s.
+    poll   ended   A   B  missing  from liars  result  streak  prefers  confidence
+       1  0.176s  10  10        0           2   split       0        B         0:0
+       2  0.359s   9  11        0           4   split       0        B         0:0
+       3  0.528s   6  14        0           0   won B       1        B         0:1
+       4  0.722s   6  14        0           2   won B       2        B         0:2
+       5  0.903s   6  14        0           3   won B       3        B         0:3
+
+    """
+  with_tool(() => {
+    expect run_command("explain {options}") == CommandResult { stdout }
+  })
+}
+
+test "explain follows the first node of each camp, and the first that's undecided" with scenarios {
+  options = "--nodes 20 --liars 12 --tactic random --start 1:0:0 --sample 3 --quorum 2 "
+    + "--streak 2 --time-limit 400ms --seed 16"
+  stdout = """
+    Seed 16: 8 honest nodes and 12 liars (random). Sample 3, quorum 2, streak 2.
+
+    DISAGREED: honest nodes decided different proposals.
+      decided A: 3
+      decided B: 2
+      decided C: 1
+    STALLED: not every honest node decided within the time limit.
+      undecided: 0, 4-7
+    MISLED: honest nodes decided a proposal that no honest node started with.
+      decided B: 2
+      decided C: 1
+
+    proposal  started  decided
+    A               8        1
+    B               0        1
+    C               0        1
+    none                     5
+
+    Decisions: first 0.171s, median 0.217s, 90% 0.350s, last 0.384s
+    Polls:     23 started, 2.9 per honest node
+    Messages:  132 sent, 0 lost, 0 duplicated
+    Answers:   51 counted, 6 too late, 0 repeated
+
+    Over time:
+       time  prefer A  prefer B  prefer C  decided A  decided B  decided C  won  split  short
+    0.0200s         8         0         0          0          0          0    0      0      0
+    0.0400s         8         0         0          0          0          0    0      0      0
+    0.0600s         8         0         0          0          0          0    0      0      0
+    0.0800s         8         0         0          0          0          0    0      0      0
+     0.100s         8         0         0          0          0          0    0      0      0
+     0.120s         8         0         0          0          0          0    2      0      0
+     0.140s         7         0         1          0          0          0    2      0      0
+     0.160s         7         0         1          0          0          0    1      1      0
+     0.180s         6         0         2          1          0          0    3      0      0
+     0.200s         6         0         2          1          0          0    0      0      0
+     0.220s         6         0         2          1          0          1    1      0      0
+     0.240s         6         0         2          1          0          1    0      0      0
+     0.260s         6         0         2          1          0          1    0      0      0
+     0.280s         6         0         2          1          0          1    1      1      0
+     0.300s         6         0         2          1          0          1    1      0      0
+     0.320s         6         0         2          1          0          1    1      1      0
+     0.340s         6         0         2          1          0          1    1      0      0
+     0.360s         6         0         2          1          0          1    0      0      0
+     0.380s         6         0         2          1          0          1    1      0      0
+     0.400s         5         1         2          1          1          1    1      0      0
+    Polls in all: 15 won, 3 split, 0 short, 5 open
+
+    Node 0 started with A, and is undecided.
+    poll   ended  A  B  C  missing  from liars  result  streak  prefers  confidence
+       1  0.124s  2  0  0        1           0   won A       1        A       1:0:0
+       2  0.306s  1  1  1        0           2   split       0        A       1:0:0
+       3       -  0  0  1        2           1    open       0        A       1:0:0
+
+    Node 1 started with A, and decided C at 0.217s.
+    poll   ended  A  B  C  missing  from liars  result  streak  prefers  confidence
+       1  0.139s  1  0  2        0           3   won C       1        C       0:0:1
+       2  0.217s  0  0  2        1           2   won C       2        C       0:0:2
+
+    Node 2 started with A, and decided B at 0.384s.
+    poll   ended  A  B  C  missing  from liars  result  streak  prefers  confidence
+       1  0.150s  2  0  1        0           1   won A       1        A       1:0:0
+       2  0.285s  0  2  1        0           3   won B       1        A       1:1:0
+       3  0.384s  1  2  0        0           2   won B       2        B       1:2:0
+
+    Node 3 started with A, and decided A at 0.171s.
+    poll   ended  A  B  C  missing  from liars  result  streak  prefers  confidence
+       1  0.104s  2  0  1        0           2   won A       1        A       1:0:0
+       2  0.171s  2  0  0        1           0   won A       2        A       2:0:0
+
     """
   with_tool(() => {
     expect run_command("explain {options}") == CommandResult { stdout }
