@@ -42,10 +42,11 @@ pub data Account {
   followed: Map<NodeId, List<Entry>>,
 }
 
-pub fn of_run(setup: Setup, seed: Int, step: Duration?) -> Account uses nothing {
+pub fn of_run(setup: Setup, seed: Int, step: Duration?, nodes: Set<NodeId>?) -> Account
+    uses nothing {
   outcome = simulation.run(setup, seed)
   end = end_of(outcome, setup.time_limit)
-  replay(setup, seed, step else default_step(end), end, default_nodes(outcome))
+  replay(setup, seed, step else default_step(end), end, nodes else default_nodes(outcome))
 }
 
 // The lowest id that decided each proposal, and the lowest that's undecided.

@@ -51,8 +51,9 @@ fn report_explain(options: Options, focus: Focus) -> Text {
   claim if fails { account.of_run never called }
 
   setup = options.setup()
-  focus.check(setup)
-  explain_report.describe(setup, account.of_run(setup, options.seed, focus.step))
+  focus.check_step(setup)
+  followed = focus.followed(setup)
+  explain_report.describe(setup, account.of_run(setup, options.seed, focus.step, followed))
 }
 
 fn report_study(options: Options, plan: Plan) -> Text {

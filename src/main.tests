@@ -675,3 +675,174 @@ test "explain refuses what run does, in the same words" with scenarios {
     expect refused.exit_code == 2 and refused == run_command("run {options}")
   })
 }
+
+test "followed nodes are shown once each, lowest first, with their open polls" with scenarios {
+  options = "--nodes 12 --sample 5 --loss 15 --time-limit 1100ms --seed 1 --every 500ms "
+    + "--follow '3, 0-1,1'"
+  stdout = """
+    Seed 1: 12 honest nodes and 0 liars. Sample 5, quorum 4, streak 10.
+
+    STALLED: not every honest node decided within the time limit.
+      undecided: 0-11
+
+    proposal  started  decided
+    A               6        0
+    B               6        0
+    none                    12
+
+    Decisions: none
+    Polls:     67 started, 5.6 per honest node
+    Messages:  601 sent, 79 lost, 0 duplicated
+    Answers:   229 counted, 3 too late, 0 repeated
+
+    Over time:
+      time  prefer A  prefer B  decided A  decided B  won  split  short
+    0.500s         7         5          0          0    1      7     16
+    1.000s        12         0          0          0   10      8      7
+    1.100s        12         0          0          0    3      2      1
+    Polls in all: 14 won, 17 split, 24 short, 12 open
+
+    Node 0 started with A, and is undecided.
+    poll   ended  A  B  missing  from liars  result  streak  prefers  confidence
+       1  0.250s  2  2        1           0   split       0        A         0:0
+       2  0.500s  1  2        2           0   short       0        A         0:0
+       3  0.613s  2  3        0           0   split       0        A         0:0
+       4  0.863s  3  1        1           0   short       0        A         0:0
+       5  1.002s  3  2        0           0   split       0        A         0:0
+       6       -  3  0        2           0    open       0        A         0:0
+
+    Node 1 started with A, and is undecided.
+    poll   ended  A  B  missing  from liars  result  streak  prefers  confidence
+       1  0.250s  2  2        1           0   split       0        A         0:0
+       2  0.500s  0  3        2           0   short       0        A         0:0
+       3  0.664s  3  2        0           0   split       0        A         0:0
+       4  0.767s  4  0        1           0   won A       1        A         1:0
+       5  0.858s  4  0        1           0   won A       2        A         2:0
+       6       -  3  0        2           0    open       2        A         2:0
+
+    Node 3 started with A, and is undecided.
+    poll   ended  A  B  missing  from liars  result  streak  prefers  confidence
+       1  0.250s  0  2        3           0   short       0        A         0:0
+       2  0.500s  0  3        2           0   short       0        A         0:0
+       3  0.651s  3  2        0           0   split       0        A         0:0
+       4  0.780s  4  0        1           0   won A       1        A         1:0
+       5  1.030s  3  1        1           0   short       0        A         1:0
+       6       -  2  0        3           0    open       0        A         1:0
+
+    """
+  with_tool(() => {
+    expect run_command("explain {options}") == CommandResult { stdout }
+  })
+}
+
+test "an explanation counts a liar's copies as one vote" with scenarios {
+  options = "--nodes 12 --liars 5 --tactic stuff --start 1:0 --sample 5 --quorum 3 --streak 2 "
+    + "--duplication 50 --seed 2 --every 250ms --follow 6"
+  stdout = """
+    Seed 2: 7 honest nodes and 5 liars (stuff). Sample 5, quorum 3, streak 2.
+
+    AGREED: every honest node decided the same proposal.
+    MISLED: honest nodes decided a proposal that no honest node started with.
+      decided B: 0-6
+
+    proposal  started  decided
+    A               7        0
+    B               0        7
+
+    Decisions: first 0.173s, median 0.255s, 90% 0.387s, last 0.408s
+    Polls:     21 started, 3.0 per honest node
+    Messages:  476 sent, 0 lost, 234 duplicated
+    Answers:   77 counted, 361 too late, 84 repeated
+
+    Over time:
+      time  prefer A  prefer B  decided A  decided B  won  split  short
+    0.250s         2         5          0          3   14      0      0
+    0.408s         0         7          0          7    7      0      0
+    Polls in all: 21 won, 0 split, 0 short, 0 open
+
+    Node 6 started with A, and decided B at 0.210s.
+    poll    ended  A  B  missing  from liars  result  streak  prefers  confidence
+       1  0.0922s  3  1        1           1   won A       1        A         1:0
+       2   0.158s  0  3        2           2   won B       1        A         1:1
+       3   0.210s  0  3        2           2   won B       2        B         1:2
+
+    """
+  with_tool(() => {
+    expect run_command("explain {options}") == CommandResult { stdout }
+  })
+}
+
+test "a node may decide a proposal in which it has less confidence" with scenarios {
+  options = "--nodes 10 --liars 3 --tactic random --sample 3 --quorum 2 --streak 2 --loss 10 "
+    + "--seed 126 --every 1m --follow 5"
+  stdout = """
+    Seed 126: 7 honest nodes and 3 liars (random). Sample 3, quorum 2, streak 2.
+
+    DISAGREED: honest nodes decided different proposals.
+      decided A: 6
+      decided B: 0-5
+
+    proposal  started  decided
+    A               3        1
+    B               4        6
+
+    Decisions: first 0.443s, median 1.140s, 90% 2.227s, last 2.572s
+    Polls:     57 started, 8.1 per honest node
+    Messages:  326 sent, 30 lost, 0 duplicated
+    Answers:   128 counted, 12 too late, 0 repeated
+
+    Over time:
+      time  prefer A  prefer B  decided A  decided B  won  split  short
+    2.572s         1         6          1          6   42      0     15
+    Polls in all: 42 won, 0 split, 15 short, 0 open
+
+    Node 5 started with B, and decided B at 1.140s.
+    poll   ended  A  B  missing  from liars  result  streak  prefers  confidence
+       1  0.123s  2  0        1           0   won A       1        A         1:0
+       2  0.373s  1  1        1           1   short       0        A         1:0
+       3  0.497s  2  1        0           2   won A       1        A         2:0
+       4  0.747s  1  1        1           1   short       0        A         2:0
+       5  0.866s  2  0        1           0   won A       1        A         3:0
+       6  1.006s  0  2        1           1   won B       1        A         3:1
+       7  1.140s  0  2        1           0   won B       2        B         3:2
+
+    """
+  with_tool(() => {
+    expect run_command("explain {options}") == CommandResult { stdout }
+  })
+}
+
+test "a list that can't be followed is refused" with scenarios {
+  (options, reason) = each(
+    ("--liars 15 --follow 280-285", " names a liar"),
+    ("--follow 0,300", " names a node that doesn't exist"),
+    ("--follow 0-{1 << 56}", " names a node that doesn't exist"),
+    ("--nodes 2000 --follow 0-999,1500", " can name 1,000 different nodes at most"),
+    ("--follow 5-3", " has to be ids of nodes"),
+    ("--follow ''", " has to be ids of nodes"),
+    ("--follow 1,,2", " has to be ids of nodes"),
+  )
+  with_tool(() => {
+    refused = run_command("explain {options}")
+    expect refused.exit_code == 2 and refused.stdout == ""
+    expect refused.stderr.starts_with("snowball: --follow{reason}")
+  })
+}
+
+test "1,000 different nodes can be followed, up to the last honest one" with scenarios {
+  options = "--nodes 1002 --liars 1 --sample 1 --streak 1 --follow 400-1000,1-600,1000"
+  with_tool(() => {
+    headings =
+      run_command("explain {options}").stdout.lines().filter(line => line.starts_with("Node"))
+    expect headings.map(line => line.words().get(1)?.to_int() else 0)
+      == List.filled_by(1000, at => at + 1)
+  })
+}
+
+test "run and study don't take explain's options" with scenarios {
+  command = "{each("run", "study")} {each("--every 1s", "--follow 0")}"
+  with_tool(() => {
+    refused = run_command(command)
+    expect refused.exit_code == 2 and refused.stderr.contains("unknown option")
+  })
+}

@@ -4,6 +4,8 @@ import ./belief { Count }
 import ./liars { Tactic }
 import ./network { Conditions, Percent, Wait }
 import ./node { Rules }
+import ./node_list { NodeList }
+import ./poll { NodeId }
 import ./simulation { NodeCount, Setup, Shares }
 
 pub data Options {
@@ -48,9 +50,11 @@ pub type Step = Duration where it >= 1ms, "has to be at least 1ms"
 // What an explanation adds to a run's options.
 pub data Focus {
   step: Step?,  // the time between the table's rows (default: a round one that gives 20 at most)
+  // the nodes to follow, such as 0-2,7 (default: the lowest id with each decision, or with none)
+  follow: NodeList?,
 }
 
-pub Focus is cli.Cli { step as "--every TIME" }
+pub Focus is cli.Cli { step as "--every TIME", follow as "--follow NODES" }
 
 // Shares as they're typed, such as 60:40 or 1:1:1.
 pub data Ratio { shares: Shares }
@@ -81,6 +85,9 @@ pub table Conflict    | message: LogLine {
   cannot_vary         | "--vary has to name one of run's options, other than seed, as in --vary loss=0,5"
   varied_twice        | "--vary names the same option twice"
   step_too_short      | "--every can't be less than a ten-thousandth of --time-limit"
+  follows_no_node     | "--follow names a node that doesn't exist. Ids go from 0 to one less than --nodes"
+  follows_liar        | "--follow names a liar, and liars never poll. They have the highest ids"
+  follows_too_many    | "--follow can name 1,000 different nodes at most"
 }
 
 // A study keeps all of a case's runs in memory.
@@ -95,12 +102,28 @@ pub fn Plan.check_seeds(self, first_seed: Size) {
   if Size.of(first_seed + @runs - 1) is none { fail Conflict.too_few_seeds }
 }
 
-pub fn Focus.check(self, setup: Setup) {
+pub fn Focus.check_step(self, setup: Setup) {
   claim fails == (@step is some(step) and 10_000 * step.micros() < setup.time_limit.micros())
 
   if @step is some(step) and step.micros() < setup.time_limit.micros().ceil_div(10_000) {
     fail Conflict.step_too_short
   }
+}
+
+// The nodes that --follow names, or none if it wasn't given.
+pub fn Focus.followed(self, setup: Setup) -> Set<NodeId>? {
+  claim if succeeds { (result is none) == (@follow is none) }
+  claim if succeeds and result is some(ids) and @follow is some(list) {
+    ids.size <= 1000
+      and every id: NodeId { ids.has(id) == list.names(id) }
+      and every id in ids { id < setup.honest_count() }
+  }
+
+  list = try @follow
+  if list.ranges.any(range => range.last >= setup.node_count) { fail Conflict.follows_no_node }
+  if list.ranges.any(range => range.last >= setup.honest_count()) { fail Conflict.follows_liar }
+  ids = list.ids(1000) else fail Conflict.follows_too_many
+  ids
 }
 
 pub fn Options.setup(self) -> Setup {
