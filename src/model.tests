@@ -10,6 +10,17 @@ import ./simulation { Setup }
 type Kind = query | answer | timeout
 data Event { kind: Kind, asker: Size, poll: Int, peer: Size = 0, proposal: Size = 0 }
 
+// A poll that has ended, or that was open when the run did.
+pub data LoggedPoll {
+  asker: Size,
+  ended: Duration?,
+  timed_out: Bool,
+  votes: List<(Size, Size)>,
+  winners: List<Size?>,  // This and the rest are the asker's, after the poll.
+  preference: Size,
+  has_decided: Bool,
+}
+
 data ModelNode {
   started_with: Size,
   preference: Size,
@@ -34,9 +45,12 @@ data Model {
   pending: List<(Duration, Event)> = [],  // These are in the order that they were scheduled.
   traffic: Traffic = Traffic {},
   answers: AnswerCounts = AnswerCounts {},
+  log: List<LoggedPoll> = [],
 }
 
-pub fn plain_run(setup: Setup, seed: Int) -> Outcome {
+pub fn plain_run(setup: Setup, seed: Int) -> Outcome { logged_run(setup, seed).0 }
+
+pub fn logged_run(setup: Setup, seed: Int) -> (Outcome, List<LoggedPoll>) {
   var nodes = List<ModelNode>()
   for proposal, count in setup.starting_support() {
     for _ in 0..count {
@@ -67,7 +81,24 @@ pub fn plain_run(setup: Setup, seed: Int) -> Outcome {
     decision: node.decision,
   })
 
-  Outcome { seed, fates, traffic: model.traffic, answers: model.answers }
+  for asker, fate in fates {
+    if fate.decision is none { model.log_poll(asker, none, timed_out: false) }
+  }
+
+  (Outcome { seed, fates, traffic: model.traffic, answers: model.answers }, model.log)
+}
+
+fn Model.log_poll(edit self, asker: Size, ended: Duration?, timed_out: Bool) {
+  node = @nodes[asker]
+  @log.push(LoggedPoll {
+    asker,
+    ended,
+    timed_out,
+    votes: node.votes,
+    winners: node.winners,
+    preference: node.preference,
+    has_decided: node.decision is not none,
+  })
 }
 
 // Every query and every answer takes this path, whoever sends it.
@@ -106,7 +137,9 @@ fn Model.handle(edit self, event: Event) {
   match event.kind {
     :query => @reply(event)
     :answer => @count(event)
-    :timeout => if @nodes[event.asker].open_poll() == event.poll { @end_poll(event.asker, none) }
+    :timeout => if @nodes[event.asker].open_poll() == event.poll {
+      @end_poll(event.asker, none, timed_out: true)
+    }
   }
 }
 
@@ -162,9 +195,8 @@ fn Model.count(edit self, answer: Event) {
   }
 }
 
-fn Model.end_poll(edit self, asker: Size, winner: Size?) {
+fn Model.end_poll(edit self, asker: Size, winner: Size?, timed_out: Bool = false) {
   edit node = @nodes[asker]
-  node.votes = []
   node.winners.push(winner)
   if winner is some(proposal) {
     if node.confidence(proposal) > node.confidence(node.preference) { node.preference = proposal }
@@ -173,9 +205,10 @@ fn Model.end_poll(edit self, asker: Size, winner: Size?) {
     if node.winners.last_items(streak).count(won => won == proposal) == streak {
       node.preference = proposal
       node.decision = Decision { proposal, time: @now }
-      return
     }
   }
 
-  @poll(asker)
+  @log_poll(asker, @now, timed_out)
+  @nodes[asker].votes = []
+  if @nodes[asker].decision is none { @poll(asker) }
 }

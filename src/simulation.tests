@@ -131,7 +131,7 @@ test "each stuffer sends a quorum of copies, and one for the poll before" {
   expect run(setup, 1).traffic.sent == 4 + 4 * (quorum + 1)
 }
 
-fn rough_setup(seed: u32, tactic: Tactic) -> Setup {
+pub fn rough_setup(seed: u32, tactic: Tactic) -> Setup {
   var rng = random.new(seed)
   sample_size = rng.between(1, 6)
   Setup {
