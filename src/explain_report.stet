@@ -70,6 +70,8 @@ fn poll_cells(entry: Entry) -> List<Text> {
 
 fn numbers(counts: [Int]) -> List<Text> { counts.map(count => "{count}") }
 
-fn aligned(header: List<Text>, rows: [List<Text>]) -> Text {
-  unicode.format_table([header] + rows, List.filled(header.size, unicode.Align.right))
+// It takes the rows to save a copy, since there can be millions.
+fn aligned(header: List<Text>, take rows: List<List<Text>>) -> Text {
+  rows.insert(0, header)
+  unicode.format_table(rows, List.filled(header.size, unicode.Align.right))
 }

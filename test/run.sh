@@ -52,3 +52,20 @@ expect_line out '^MISLED'
 "$PROGRAM" study $hasty --runs 100000 --liars 200 > study
 expect_line study '^ +0 +0 +100000 +100000 '
 expect_line study '^  --seed 1-100000$'
+
+# Explaining that seed starts with the same report, and leads to the same decision.
+"$PROGRAM" run --liars 15 --streak 3 --seed 9 > out
+"$PROGRAM" explain --liars 15 --streak 3 --seed 9 --every 3ms --follow '169, 0-2' > explained
+head -n "$(wc -l < out)" explained | diff out -
+expect_line explained '^Node 169 started with B, and decided B at 0.903s\.$'
+
+# The most rows and the most followed nodes. With every node followed, each poll has its own line.
+"$PROGRAM" explain --nodes 1000 --loss 20 --every 3ms --follow 0-999 > explained
+test "$(grep -cE '^ *[0-9]+\.[0-9]+s ' explained)" = 10000
+started=$(awk '/^Polls: /{print $2}' explained)
+test "$(awk '/^Polls in all/{print $4 + $6 + $8 + $10}' explained)" = "$started"
+test "$(grep -cE '^ *[0-9]+ +([0-9.]+s|-) ' explained)" = "$started"
+
+"$PROGRAM" explain $hasty --nodes 100000 --liars 1000 --follow 98000-98999 > explained
+expect_line explained '^Polls in all: 99000 won, 0 split, 0 short, 0 open$'
+expect_line explained '^Node 98999 started with A'
