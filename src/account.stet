@@ -44,6 +44,8 @@ pub data Account {
 
 pub fn of_run(setup: Setup, seed: Int, step: Duration?, nodes: Set<NodeId>?) -> Account
     uses nothing {
+  claim identical(result.outcome, simulation.run(setup, seed))
+
   outcome = simulation.run(setup, seed)
   end = end_of(outcome, setup.time_limit)
   replay(setup, seed, step else default_step(end), end, nodes else default_nodes(outcome))
@@ -65,12 +67,18 @@ fn end_of(outcome: Outcome, time_limit: Duration) -> Duration {
 }
 
 fn replay(setup: Setup, seed: Int, step: Duration, end: Duration, nodes: Set<NodeId>) -> Account {
+  // Taking notes doesn't change the run, whatever is followed and whatever the step.
+  claim identical(result.outcome, simulation.run(setup, seed))
+
   var run = Simulation.new(setup, seed)
   var timeline = Timeline.new(step, end, run.support)
   var followed = Map<NodeId, List<Entry>>()
   for id in nodes { followed[id] = [] }
 
+  spec var steps = 0
   loop {
+    invariant steps >= 0 and identical(run, simulation.run.given(setup, seed).after(steps).simulation)
+
     match run.step() {
       :poll_ended(asker, poll) => {
         belief = run.honest[asker].node.belief
@@ -83,6 +91,8 @@ fn replay(setup: Setup, seed: Int, step: Duration, end: Duration, nodes: Set<Nod
       :no_poll_ended => {}
       :run_over => break
     }
+
+    spec steps += 1
   }
 
   for id in nodes {
