@@ -2,10 +2,10 @@
 //
 // The default step and nodes depend on how the run ends. So it's run once for its outcome, and then
 // again to take notes, which needs far less memory than keeping every poll until the end.
-import ./belief { Belief }
-import ./outcome { Outcome }
+import ./belief { Belief, PollResult }
+import ./outcome { Fate, Outcome }
 import ./poll { Ending, NodeId, Poll, Proposal }
-import ./simulation { Setup, Simulation }
+import ./simulation { Participant, Setup, Simulation }
 import ./timeline { Timeline, default_step }
 
 pub data PollEnd { time: Duration, ending: Ending }
@@ -23,6 +23,10 @@ pub data Entry {
 }
 
 fn Entry.new(setup: Setup, poll: Poll, end: PollEnd?, belief: Belief) -> Entry {
+  claim result.number == poll.number and result.end == end
+  claim result.votes.size == setup.shares.size
+    and every proposal, votes in result.votes { votes == poll.backers(proposal) }
+
   Entry {
     number: poll.number,
     end,
@@ -35,6 +39,39 @@ fn Entry.new(setup: Setup, poll: Poll, end: PollEnd?, belief: Belief) -> Entry {
   }
 }
 
+spec fn Entry.shows(self, poll: PollResult) -> Bool {
+  @end is some(end) and match poll {
+    :won(winner) => end.ending is :won(shown) and shown == winner
+    :failed => end.ending is not :won(_)
+  }
+}
+
+// There's an entry for each poll that the node has finished, with its result, and no other.
+spec fn is_up_to_date(entries: [Entry], participant: Participant) -> Bool {
+  belief = participant.node.belief
+  entries.size == belief.history.size
+    and every at, entry in entries { entry.number == at + 1 and entry.shows(belief.history[at]) }
+    and if entries.last() is some(latest) {
+      latest.end?.time == participant.last_poll_ended and latest.preference == belief.preference
+    }
+}
+
+// There's an entry for each poll that the node started, and any decision follows from the last
+// ones.
+pub spec fn leads_to(entries: [Entry], fate: Fate, streak_to_decide: Int) -> Bool {
+  entries.size == fate.polls_started
+    and every at, entry in entries { entry.number == at + 1 }
+    and if fate.decision is some(decision) {
+      entries.size >= streak_to_decide
+        and every at, entry in entries {
+          at < entries.size - streak_to_decide or entry.shows(:won(decision.proposal))
+        }
+        and entries.last() is some(latest)
+        and latest.end?.time == decision.time
+        and latest.preference == decision.proposal
+    }
+}
+
 pub data Account {
   outcome: Outcome,
   timeline: Timeline,
@@ -42,9 +79,23 @@ pub data Account {
   followed: Map<NodeId, List<Entry>>,
 }
 
+pub spec fn Account.counts_every_poll(self) -> Bool {
+  @timeline.poll_count() + @open_count == @outcome.fates.sum(fate => fate.polls_started)
+}
+
+pub spec fn Account.explains_decisions(self, streak_to_decide: Int) -> Bool {
+  every id, entries in @followed {
+    id < @outcome.fates.size and leads_to(entries, @outcome.fates[id], streak_to_decide)
+  }
+}
+
 pub fn of_run(setup: Setup, seed: Int, step: Duration?, nodes: Set<NodeId>?) -> Account
     uses nothing {
   claim identical(result.outcome, simulation.run(setup, seed))
+  claim result.counts_every_poll() and result.explains_decisions(setup.rules.streak_to_decide)
+  claim if nodes is some(chosen) {
+    every id: NodeId { result.followed.has(id) == chosen.has(id) }
+  }
 
   outcome = simulation.run(setup, seed)
   end = end_of(outcome, setup.time_limit)
@@ -67,8 +118,12 @@ fn end_of(outcome: Outcome, time_limit: Duration) -> Duration {
 }
 
 fn replay(setup: Setup, seed: Int, step: Duration, end: Duration, nodes: Set<NodeId>) -> Account {
+  require nodes.all(id => id < setup.honest_count())
+
   // Taking notes doesn't change the run, whatever is followed and whatever the step.
   claim identical(result.outcome, simulation.run(setup, seed))
+  claim result.counts_every_poll() and result.explains_decisions(setup.rules.streak_to_decide)
+  claim every id: NodeId { result.followed.has(id) == nodes.has(id) }
 
   var run = Simulation.new(setup, seed)
   var timeline = Timeline.new(step, end, run.support)
@@ -77,12 +132,25 @@ fn replay(setup: Setup, seed: Int, step: Duration, end: Duration, nodes: Set<Nod
 
   spec var steps = 0
   loop {
-    invariant steps >= 0 and identical(run, simulation.run.given(setup, seed).after(steps).simulation)
+    invariant steps >= 0
+      and identical(run, simulation.run.given(setup, seed).after(steps).simulation)
+    invariant timeline.poll_count() == run.ended_count()
+    invariant every id: NodeId { followed.has(id) == nodes.has(id) }
+    invariant every id, entries in followed {
+      id < run.honest.size and is_up_to_date(entries, run.honest[id])
+    }
 
     match run.step() {
       :poll_ended(asker, poll) => {
         belief = run.honest[asker].node.belief
         ended = PollEnd { time: run.network.now, ending: poll.ending(setup.rules.quorum) }
+        prove belief.history.last() is some(latest) and match latest {
+          :won(winner) => poll.backers(winner) >= setup.rules.quorum
+            and ended.ending is :won(shown)
+            and shown == winner
+          :failed => ended.ending is not :won(_)
+        }
+
         timeline.add_poll(ended.time, ended.ending, run.support, belief.decision)
         if edit followed.get(asker) is some(entries) {
           entries.push(Entry.new(setup, poll, ended, belief))
@@ -95,12 +163,16 @@ fn replay(setup: Setup, seed: Int, step: Duration, end: Duration, nodes: Set<Nod
     spec steps += 1
   }
 
-  for id in nodes {
-    node = run.honest[id].node
-    if node.open_poll is some(poll) { followed[id].push(Entry.new(setup, poll, none, node.belief)) }
-  }
-
+  for id, edit entries in followed { add_open_poll(edit entries, setup, run.honest[id]) }
   timeline.extend_to(end)
   open_count = run.honest.count(participant => participant.node.open_poll is not none)
   Account { outcome: run.outcome(seed), timeline, open_count, followed }
+}
+
+fn add_open_poll(edit entries: List<Entry>, setup: Setup, participant: Participant) {
+  proved require is_up_to_date(entries, participant)
+  claim leads_to(entries, participant.fate(), participant.node.rules.streak_to_decide)
+
+  node = participant.node
+  if node.open_poll is some(poll) { entries.push(Entry.new(setup, poll, none, node.belief)) }
 }

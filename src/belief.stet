@@ -40,6 +40,7 @@ pub type Belief {
 // How many polls at the end of `history` were won by `proposal`.
 pub spec fn wins_in_a_row(history: [PollResult], proposal: Proposal) -> Int {
   claim 0 <= result <= history.size
+  claim every at, poll in history { at < history.size - result or poll == :won(proposal) }
 
   last = history.last() else return 0
   if last == :won(proposal) { wins_in_a_row(history[..history.size - 1], proposal) + 1 } else { 0 }

@@ -48,7 +48,9 @@ fn report_run(options: Options) -> Text {
 
 fn report_explain(options: Options, focus: Focus) -> Text {
   // Explaining a run never changes it.
-  claim if succeeds { result.starts_with(report_run(options)) }
+  claim if succeeds {
+    if report_run(options) returns plain { result.starts_with(plain) }
+  }
 
   // Options are refused before the run starts.
   claim if fails { account.of_run never called }

@@ -71,6 +71,16 @@ spec fn is_awaited(poll: Poll, answer: Answer) -> Bool {
     and not poll.answers.has(answer.peer)
 }
 
+// This is the node's last poll to have a result, and its votes bear that result out.
+pub spec fn Node.has_just_ended(self, poll: Poll) -> Bool {
+  poll.number == @belief.history.size
+    and poll.asked.size == @rules.sample_size
+    and @belief.history.last() is some(latest)
+    and every proposal: Proposal {
+      (poll.backers(proposal) >= @rules.quorum) == (latest is :won(winner) and winner == proposal)
+    }
+}
+
 // A poll is won as soon as a proposal has a quorum, and fails if all have answered without one.
 // If the answer ends its poll, that poll is returned too.
 pub fn Node.receive(edit self, answer: Answer) -> (Receipt, Poll?) {
@@ -92,6 +102,12 @@ pub fn Node.receive(edit self, answer: Answer) -> (Receipt, Poll?) {
 
   // A poll is returned just when it ends.
   claim (result.1 is not none) == (old @open_poll is not none and @open_poll is none)
+
+  claim if result.1 is some(ended) {
+    @has_just_ended(ended) and @belief.history[..ended.number - 1] == old @belief.history
+  } else {
+    identical(@belief, old @belief)
+  }
 
   // Open or ended, a poll remembers each peer that it has counted, and gains no others.
   claim if result.0 is :counted
@@ -130,6 +146,8 @@ pub fn Node.time_out(edit self, poll_number: Int) -> ignorable Poll? {
   } else {
     identical(self, old self) and result is none
   }
+
+  claim if result is some(ended) { @has_just_ended(ended) }
 
   if @open_poll?.number != poll_number { return none }
   @belief.record(:failed)

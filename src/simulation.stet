@@ -68,10 +68,10 @@ pub type Progress = poll_ended(asker: NodeId, Poll) | no_poll_ended | run_over
 pub type Participant {
   pub readonly node: Node,
   started_with: Proposal,
-  last_poll_ended: Duration = 0s,
+  pub readonly last_poll_ended: Duration = 0s,
 }
 
-fn Participant.fate(self) -> Fate {
+pub fn Participant.fate(self) -> Fate {
   claim result.decision?.proposal == @node.belief.decision and result.started_with == @started_with
 
   decision = @node.belief.decision.map(proposal => Decision { proposal, time: @last_poll_ended })
@@ -162,6 +162,10 @@ pub fn Simulation.outcome(self, seed: Int) -> Outcome {
     if fate.decision is some(decision) { decision.proposal < @setup.shares.size }
   }
 
+  // Each poll that was started has either ended or is still open.
+  claim result.fates.sum(fate => fate.polls_started)
+    == @ended_count() + @honest.count(participant => participant.node.open_poll is not none)
+
   fates = @honest.map(participant => participant.fate())
   Outcome { seed, fates, traffic: @network.traffic, answers: @answers }
 }
@@ -169,6 +173,7 @@ pub fn Simulation.outcome(self, seed: Int) -> Outcome {
 // Every honest node starts its first poll at time zero.
 pub fn Simulation.new(setup: Setup, seed: Int) -> Simulation {
   claim identical(result.setup, setup)
+  claim every participant in result.honest { participant.node.belief.history.size == 0 }
 
   support = setup.starting_support()
   var honest = List<Participant>()
@@ -177,6 +182,7 @@ pub fn Simulation.new(setup: Setup, seed: Int) -> Simulation {
     invariant every participant in honest {
       participant.node.rules == setup.rules
         and participant.node.belief.decision is none
+        and participant.node.belief.history.size == 0
         and participant.node.belief.preference < proposal
         and participant.started_with == participant.node.belief.preference
     }
@@ -205,6 +211,11 @@ pub fn Simulation.new(setup: Setup, seed: Int) -> Simulation {
   simulation
 }
 
+// How many polls have had a result.
+pub spec fn Simulation.ended_count(self) -> Int {
+  @honest.sum(participant => participant.node.belief.history.size)
+}
+
 // Handles the next event, unless the run is over.
 pub fn Simulation.step(edit self) -> Progress {
   // A run isn't cut short, so a stall is never made up.
@@ -227,6 +238,22 @@ pub fn Simulation.step(edit self) -> Progress {
   // An answer reaches its asker just as it arrived, so an old one can't pass for a new one.
   claim before Simulation.deliver_answer(_, asker, answer) {
     last Network<Event>.next_event returned next and next == Event.answer(asker, answer)
+  }
+
+  // Each poll that ends is handed over, and nothing else changes what a node believes.
+  claim @ended_count() == (old self).ended_count() + Int(result is :poll_ended(_, _))
+  claim if result is :poll_ended(asker, poll) {
+    asker < @honest.size
+      and @honest[asker].node.has_just_ended(poll)
+      and @honest[asker].node.belief.history[..poll.number - 1]
+        == old @honest[asker].node.belief.history
+      and @honest[asker].last_poll_ended == @network.now
+  }
+
+  claim every id, before in old @honest {
+    (result is :poll_ended(asker, _) and asker == id)
+      or (identical(@honest[id].node.belief, before.node.belief)
+        and @honest[id].last_poll_ended == before.last_poll_ended)
   }
 
   if @undecided_count == 0 { return :run_over }
