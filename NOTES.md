@@ -54,5 +54,6 @@ None.
   ten-thousandth of the time limit, and the default may follow more than 1,000 nodes.
 - `--follow` allows spaces around an id or a range, but not inside one. `3-3` is node 3.
 - Two rows of an explanation can show the same time, if they're less than a millisecond apart.
-- A number that doesn't fit in 64 bits is refused as out of range, without naming a limit.
+- A number that doesn't fit in 64 bits is refused as out of range, without naming a limit. In
+  `--follow`, it makes the list malformed.
 - A report exits with 0, even if it finds stalls or disagreements. Bad options exit with 2.

@@ -35,7 +35,7 @@ A node is mistaken if it decided, and isn't in its run's largest group among tho
 proposal which some honest node started with. If there's no such group, every node that decided is
 mistaken. So with `--start 1:1:0`, if 2 decide A, 7 B and 12 C, then 14 are mistaken.
 
-`--nodes` can be 100,000 at most, in both commands. In each case of a study, nodes times runs can be
+`--nodes` can be 100,000 at most, in every command. In each case of a study, nodes times runs can be
 30,000,000 at most, which is 100,000 runs of 300 nodes. Anything larger is refused before any run
 starts. Split a longer study into several, with different values of `--seed`. A case at the limit takes
 about 2.5 GB, and keeps 240 MB of decision times until the study ends.
@@ -70,9 +70,59 @@ A run is misled if an honest node decided a proposal that no honest node started
 column counts them. So a share that rounds down to no node is no start. A misled run still agrees,
 stalls or disagrees, and its verdict ends with `MISLED` and the nodes that decided each such proposal.
 
+## Explain a run
+
+To see how a finding came about, give the same options to `explain`. The study above found that seed 9
+disagreed, and `run` named node 169, so follow that node. After `run`'s whole report come two more parts.
+
+    $ tmp/main explain --liars 15 --streak 3 --seed 9 --every 1s --follow 169
+    ...
+    Over time:
+      time  prefer A  prefer B  decided A  decided B  won  split  short
+    1.000s       153       132          0          1  156   1293      0
+    2.000s       200        85         10          1  359   1339      0
+    2.728s       284         1        284          1  768    149      0
+    Polls in all: 1283 won, 2781 split, 0 short, 0 open
+
+    Node 169 started with B, and decided B at 0.903s.
+    poll   ended   A   B  missing  from liars  result  streak  prefers  confidence
+       1  0.176s  10  10        0           2   split       0        B         0:0
+       2  0.359s   9  11        0           4   split       0        B         0:0
+       3  0.528s   6  14        0           0   won B       1        B         0:1
+       4  0.722s   6  14        0           2   won B       2        B         0:2
+       5  0.903s   6  14        0           3   won B       3        B         0:3
+
+Node 169 got a bare quorum three times in a row, twice with the liars' help, while the network was
+still evenly divided. The others then drifted to A.
+
+| Result | The poll |
+|-|-|
+| `won` | had a quorum for a proposal |
+| `short` | timed out, and its missing answers could have brought some proposal to the quorum |
+| `split` | failed in any other way, even if it timed out |
+| `open` | hadn't ended when the run did |
+
+So stalls can be told apart. With `--loss 20` most polls are short, and with `--liars 30 --tactic balance`
+most are split and none is short.
+
+The first table has a row at each multiple of the step, and one at the run's end, which is its last
+decision or else the time limit. A row counts the honest nodes at its time, and their polls that ended
+since the row before. A node that has decided prefers its decision. `--every` sets the step, which has to
+be at least 1ms and at least a ten-thousandth of `--time-limit`. The default is the shortest of 1ms, 2ms,
+5ms, 10ms and so on that gives 20 rows at most.
+
+A followed node has a row for each poll that it started, with its streak, preference and confidence after
+that poll. Only counted answers are votes, and the rest of the sample is `missing`, even in a poll that
+was won before they came. `--follow` takes up to 1,000 honest nodes, as a verdict prints them:
+`--follow '0-2, 7'` or `--follow 0-2,7`. The default is the lowest id that decided each proposal, and the
+lowest that's undecided.
+
+`explain` simulates the run twice, so it takes twice as long as `run`. It also needs 250 to 500 bytes for
+each poll of a followed node, which adds up to gigabytes in a stall with millions of very short polls.
+
 ## Options
 
-`tmp/main study --help` lists them all, with their defaults.
+`tmp/main study --help` and `tmp/main explain --help` list them all, with their defaults.
 
 | To set | Use |
 |-|-|
@@ -147,6 +197,23 @@ Those proofs start from the parsed options and the cases that `--vary` makes. Pa
 cases and passing each option to its place in the setup are only tested. So are the columns and
 numbers in the tables, the decision times, the order of a verdict's proposals, that `MISLED` lists no
 others, and how proposals, options and ranges of ids or seeds are spelled.
+
+Proved of an explanation:
+- It begins with just what `run` prints for those options. The run that it takes its notes from has the
+  very same outcome, whatever is followed and whatever the step.
+- The polls in the table over time and the open ones add up to the polls that were started.
+- Given a poll's votes, it's called won, short or split by the rules above.
+- With `--follow`, the account has just the nodes in the parsed list, which are honest and 1,000 at most.
+- A followed node has one row for each poll that it started, numbered in order. If it decided, its last
+  rows are a full streak of wins for that proposal, and end at the time of its decision.
+- A step is refused for the time limit's sake just when it's below a ten-thousandth of it. No refusal
+  comes after the run has started.
+
+Those proofs stop at the account that the two new parts are printed from. Printing it is only tested. So
+are the row and column of the table over time in which a poll is counted, that table's counts of nodes,
+the other numbers in a node's rows, the default step and nodes, reading `--follow`, and that no good list
+is refused. Whole explanations are compared with a plain version, src/explain_report.tests, which works
+from the model's log of every poll.
 
 Also only tested: that samples and `random` liars are uniform, and that the honest nodes start in the
 shares that were set, rounded as NOTES.md says.
