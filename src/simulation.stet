@@ -216,8 +216,9 @@ pub spec fn Simulation.ended_count(self) -> Int {
   @honest.sum(participant => participant.node.belief.history.size)
 }
 
-// Handles the next event, unless the run is over.
-pub fn Simulation.step(edit self) -> Progress {
+// Handles the next event, unless the run is over. It's inline so that `run` pays less for the polls
+// that it doesn't look at.
+pub inline fn Simulation.step(edit self) -> Progress {
   // A run isn't cut short, so a stall is never made up.
   claim before Network<Event>.next_event(_, deadline) { deadline == old @setup.time_limit }
   claim (result is not :run_over)
