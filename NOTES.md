@@ -1,14 +1,17 @@
 # Notes
 
 ## Open questions about the spec
-None.
+- Should `--restart` touch a node that has already decided? The ticket that added it restarts "the honest
+  nodes" and makes no exception, but SPEC.md says that a node never changes its decision, and one that
+  went back to its first proposal and polled again could. So rule 5 wins, and a restart leaves a decided
+  node as it is, as if it had saved its decision. Losing decisions would take a change to SPEC.md.
 
 ## Rules that must always hold
 1. A peer counts at most once in a poll, and only if it was asked.
 2. Answers to old polls never count.
 3. A failed poll resets the winning streak to zero.
 4. A node decides when one proposal has won enough polls in a row, and never sooner.
-5. A node never changes its decision.
+5. A node never changes its decision, even in a restart.
 6. Every disagreement between honest nodes is reported, and none is made up.
 7. The same options and seed always give the same report. A seed that a student wrote down still gives
    the same run: the same decisions, times and messages.
@@ -18,6 +21,7 @@ None.
     and that seed, whatever is followed and whatever the step.
 11. An explanation is true and whole. Every poll is counted exactly once, and a node's rows are the
     polls that it really had, leading to the decision that the verdict gives it.
+12. Until its restart, a run is the very run that it would be without `--restart`.
 
 ## Other rules
 - A poll ends as soon as a proposal has a quorum, so the rest of its answers are "too late". An answer
@@ -25,12 +29,19 @@ None.
 - A poll that can no longer be won still waits for its last answer or its timeout.
 - The quorum has to be more than half of the sample, so two proposals can never win the same poll. The
   default is two thirds of the sample, rounded up.
-- A node's confidence in a proposal is the number of polls that it has won. A node changes its
-  preference only for a proposal in which it has strictly more confidence.
+- A node's confidence in a proposal is the number of polls that it has won since the node started or
+  restarted. A poll changes a node's preference only for a proposal in which it has strictly more
+  confidence.
 - A poll that another proposal wins starts a new streak, of one.
 - A node decides its streak's proposal, even if it has more confidence in another.
 - A node that has decided stops polling, and goes on answering with its decision.
 - All honest nodes start at time zero, and each starts its next poll as soon as the last one ends.
+- At the time of `--restart`, the undecided honest nodes restart once, lowest id first, and before
+  anything else that's due then. So an answer that arrives just then is too late, even if it would have
+  brought the run's last decision.
+- A restart fails a node's open poll as a timeout would, clears its streak and confidence, and returns it
+  to the proposal that it started with. Its next poll starts at once, with the next number.
+- `--restart` has to be longer than zero. Unlike `--timeout`, it's never refused as too long.
 - Nodes are numbered from 0: first those that start with A, then B and so on, and the liars last.
   When the shares don't divide evenly, each running total is rounded down.
 - Liars never poll, and can't answer in another node's name. All of them use the same tactic, and
