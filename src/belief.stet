@@ -13,18 +13,21 @@ pub type Belief {
   pub readonly streak: Size = 0,
   last_winner: Proposal,
 
-  // The number of polls that each proposal has won, in a row or not.
+  // The number of polls that each proposal has won since any restart, in a row or not.
   wins: Map<Proposal, Int> = Map(),
   pub readonly history: ProofOnly<List<PollResult>> = proof_only([]),
+
+  // How many polls at the start of `history` a restart has made the node forget.
+  pub readonly forgotten: ProofOnly<Int> = proof_only(0),
 }
   claim every proposal: Proposal {
     wins_in_a_row(@history, proposal) == if proposal == @last_winner { @streak } else { 0 }
   }
-  claim every proposal: Proposal {
-    @confidence(proposal) == @history.count(result => result == :won(proposal))
+  claim 0 <= @forgotten <= @history.size and every proposal: Proposal {
+    @confidence(proposal) == @history[@forgotten..].count(result => result == :won(proposal))
   }
 
-  // An undecided node has no full streak, and prefers a proposal that has won the most polls.
+  // An undecided node has no full streak, and prefers a proposal with the most confidence.
   claim if @decision is none {
     every proposal: Proposal {
       wins_in_a_row(@history, proposal) < @streak_to_decide
@@ -57,7 +60,7 @@ pub fn Belief.confidence(self, proposal: Proposal) -> Int { @wins.get(proposal) 
 
 pub fn Belief.record(edit self, poll: PollResult) {
   require @decision is none
-  claim @history == old @history + [poll]
+  claim @history == old @history + [poll] and @forgotten == old @forgotten
   claim if poll is :failed { @streak == 0 and @preference == old @preference }
 
   // A tie isn't enough to change a node's mind.
@@ -80,4 +83,13 @@ pub fn Belief.record(edit self, poll: PollResult) {
     @decision = winner
     @preference = winner
   }
+}
+
+// Drops all confidence and goes back to `preference`, once a failed poll has ended the streak.
+pub fn Belief.forget(edit self, preference: Proposal) {
+  require @decision is none, @streak == 0
+
+  @forgotten = proof_only(@history.size)
+  @wins = Map()
+  @preference = preference
 }

@@ -33,3 +33,11 @@ test "confidence counts every win" {
   belief = after_polls("1-01-21")
   expect (belief.confidence(0), belief.confidence(1), belief.confidence(3)) == (1, 3, 0)
 }
+
+test "wins that were forgotten don't outweigh a new one" {
+  var belief = after_polls("11-11-")
+  belief.forget(0)
+  expect belief.preference == 0 and belief.confidence(1) == 0
+  belief.record(:won(2))
+  expect belief.preference == 2
+}

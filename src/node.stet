@@ -153,3 +153,13 @@ pub fn Node.time_out(edit self, poll_number: Int) -> ignorable Poll? {
   @belief.record(:failed)
   @open_poll.take()
 }
+
+// Fails the open poll and returns it, and goes back to `preference` with no streak or confidence.
+// A node that has decided has no open poll, and stays as it is, since its decision has to stand.
+pub fn Node.restart(edit self, preference: Proposal) -> ignorable Poll? {
+  require not @needs_poll()
+
+  cut_off = try @time_out(@polls_started)
+  @belief.forget(preference)
+  cut_off
+}

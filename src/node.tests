@@ -69,6 +69,34 @@ test "a poll that times out is returned with the answers that it had" {
   expect node.time_out(2)?.votes_for(0) == 1
 }
 
+test "a restart returns the open poll with its answers, and undoes the node's progress" {
+  var node = one_win_from_deciding()
+  node.hear(2, 1, 1)
+  expect node.restart(0)?.votes_for(1) == 1
+  expect node.belief.streak == 0 and node.belief.confidence(1) == 0
+  expect node.preference() == 0 and node.needs_poll()
+}
+
+test "after a restart, the poll that was cut off is over, and deciding takes a whole streak" {
+  var node = one_win_from_deciding()
+  node.restart(0)
+  node.ask()
+  expect node.hear(2, 1, 1) == :stale
+  expect node.time_out(2) is none
+  for peer in 1..=2 { node.hear(3, peer, 1) }
+  expect node.belief.decision is none
+  node.ask()
+  for peer in 1..=2 { node.hear(4, peer, 1) }
+  expect node.belief.decision == 1
+}
+
+test "a restart doesn't undo a decision" {
+  var node = one_win_from_deciding()
+  for peer in 1..=2 { node.hear(2, peer, 1) }
+  expect node.restart(0) is none
+  expect node.belief.decision == 1 and node.preference() == 1 and not node.needs_poll()
+}
+
 // Snowball as the spec words it, worked out again from the whole log of polls at each step.
 data Model { polls: List<List<(Int, Int)>> = [], timed_out: List<Int> = [] }
 
