@@ -5,7 +5,7 @@ import ./liars { Tactic }
 import ./model { LoggedPoll, logged_run }
 import ./network { Conditions }
 import ./node { Rules }
-import ./simulation { rough_setup }
+import ./simulation { restarting_setup, rough_setup }
 
 fn votes_in(poll: LoggedPoll, setup: Setup) -> List<Int> {
   List.filled_by(setup.shares.size, proposal => poll.votes.count(vote => vote.1 == proposal))
@@ -146,6 +146,11 @@ test "an explanation breaks ties as the plain one does" (seed: u32, tactic: Tact
   setup.poll_timeout = 5us
   setup.time_limit = 30us
   expect_plain(setup, seed, each(1us, 5us, 7us), some_nodes(setup, seed))
+}
+
+test "an explanation of a restart matches the plain one" (seed: u32, tactic: Tactic) {
+  setup = restarting_setup(seed, tactic, each(false, true))
+  expect_plain(setup, seed, setup.time_limit / 10, some_nodes(setup, seed))
 }
 
 test "a large run and a long run are explained as the plain version explains them" {

@@ -24,7 +24,7 @@ pub data LoggedPoll {
 data ModelNode {
   started_with: Size,
   preference: Size,
-  winners: List<Size?> = [],       // Each finished poll's winner, if it had one.
+  winners: List<Size?> = [],       // Each finished poll's winner, if it's remembered.
   votes: List<(Size, Size)> = [],  // The peers and proposals that the open poll has counted.
   decision: Decision? = none,
 }
@@ -67,8 +67,16 @@ pub fn logged_run(setup: Setup, seed: Int) -> (Outcome, List<LoggedPoll>) {
   }
 
   for asker in 0..nodes.size { model.poll(asker) }
+  var restart_due = setup.restart_time
   while model.nodes.any(node => node.decision is none) {
     next = model.pending.find_min_by(entry => entry.0) else panic("an open poll has a timer")
+    if restart_due is some(time) and time <= min(model.pending[next].0, setup.time_limit) {
+      restart_due = none
+      model.now = time
+      model.restart()
+      continue
+    }
+
     (due, event) = model.pending.remove(next)
     if due > setup.time_limit { break }
     model.now = due
@@ -130,6 +138,16 @@ fn Model.poll(edit self, asker: Size) {
     sampling.pick_peers(edit @sampling_rng, asker, @setup.node_count, @setup.rules.sample_size)
   for peer in peers {
     @send(Event { kind: :query, asker, poll, peer, proposal: @nodes[asker].preference })
+  }
+}
+
+fn Model.restart(edit self) {
+  for id in 0..@nodes.size {
+    edit node = @nodes[id]
+    if node.decision is not none { continue }
+    node.winners = List.filled<Size?>(node.winners.size, none)
+    node.preference = node.started_with
+    @end_poll(id, none, timed_out: true)
   }
 }
 

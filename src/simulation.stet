@@ -12,6 +12,9 @@ pub type Shares = List<u32> where it.size >= 2 and it.any(share => share > 0)
 
 pub type NodeCount = Int where 1 <= it <= 100_000
 
+// A restart that's due after the run's end never happens, so no time is too late.
+pub type RestartTime = Duration where it > 0s, "has to be longer than zero"
+
 // The honest nodes have the lowest ids, and the liars have the rest.
 pub data Setup {
   node_count: NodeCount,
@@ -22,6 +25,7 @@ pub data Setup {
   conditions: Conditions,
   poll_timeout: Wait,
   time_limit: Wait,
+  restart_time: RestartTime? = none,
 } where liar_count < node_count, rules.sample_size < node_count
 
 pub fn Setup.honest_count(self) -> Size { @node_count - @liar_count }
@@ -61,6 +65,7 @@ pub type Event =
   | query(Query)
   | answer(asker: NodeId, Answer)
   | timeout(asker: NodeId, poll_number: Int)
+  | restart(NodeId)
 
 // What one step of a run came to.
 pub type Progress = poll_ended(asker: NodeId, Poll) | no_poll_ended | run_over
@@ -109,7 +114,7 @@ pub type Simulation {
   }
   claim @undecided_count == @honest.count(participant => participant.node.belief.decision is none)
 
-  // No node is replaced or restarted, so a decision stands until the run ends.
+  // Nothing touches a node that has decided, not even a restart, so its decision stands.
   claim every method {
     @honest.size == old @honest.size and every id, before in old @honest {
       before.node.belief.decision is none or identical(@honest[id], before)
@@ -143,8 +148,8 @@ pub fn run(setup: Setup, seed: Int) -> Outcome uses nothing {
   // An answer reaches a node in no other way.
   claim never uses Node.receive except [Simulation.deliver_answer]
 
-  // Only a poll's timer is spared the network's loss and delays.
-  claim never uses Network.schedule except [Simulation.start_poll]
+  // Only a poll's timer and a restart are spared the network's loss and delays.
+  claim never uses Network.schedule except [Simulation.start_poll, Simulation.schedule_restarts]
 
   var simulation = Simulation.new(setup, seed)
   while simulation.step() is not :run_over {}
@@ -207,8 +212,15 @@ pub fn Simulation.new(setup: Setup, seed: Int) -> Simulation {
     undecided_count: setup.honest_count(),
   }
 
+  simulation.schedule_restarts()
   for id in 0..setup.honest_count() { simulation.start_poll(id) }
   simulation
+}
+
+// These are scheduled first of all, so that they come before anything else that's due with them.
+fn Simulation.schedule_restarts(edit self) {
+  time = @setup.restart_time else return
+  for id in 0..@honest.size { @network.schedule(time, :restart(id)) }
 }
 
 // How many polls have had a result.
@@ -232,6 +244,7 @@ pub inline fn Simulation.step(edit self) -> Progress {
       some(:query(query)) => Simulation.answer_query(query: query) called
       some(:answer(asker, answer)) => Simulation.deliver_answer(asker: asker, answer: answer) called
       some(:timeout(_, poll_number)) => Node.time_out(poll_number: poll_number) called
+      some(:restart(_)) => Node.restart called
       none => true
     }
   }
@@ -267,6 +280,9 @@ pub inline fn Simulation.step(edit self) -> Progress {
     :timeout(asker, poll_number) => {
       ended = @update_node(asker, (edit node) => node.time_out(poll_number))
       if take ended is some(poll) { return :poll_ended(asker, poll) }
+    }
+    :restart(id) => {
+      if @restart_node(id) is some(poll) { return :poll_ended(id, poll) }
     }
   }
 
@@ -353,6 +369,12 @@ fn Simulation.deliver_answer(edit self, asker: NodeId, answer: Answer) -> Poll? 
   }
 
   ended
+}
+
+// Returns the poll that's cut off, unless the node has decided.
+fn Simulation.restart_node(edit self, id: NodeId) -> Poll? {
+  started_with = @honest[id].started_with
+  @update_node(id, (edit node) => node.restart(started_with))
 }
 
 // Passes an event to a node. If that ends its poll without a decision, the next starts at once.

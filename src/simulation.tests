@@ -233,3 +233,59 @@ test "a large run and a long run have the same outcomes as the plain model" {
 
   expect run(setup, 3) == plain_run(setup, 3)
 }
+
+// Without a restart, each node decides at 100ms, after 5 polls.
+fn restarted_fate(restart_time: RestartTime, time_limit: Wait) -> (Int, Duration?) {
+  fate = run(Setup { ..calm_setup(), restart_time, time_limit }, 1).fates[0]
+  (fate.polls_started, fate.decision?.time)
+}
+
+test restarted_fate {
+  1us, 2s      => (6, 100001us)
+  50ms, 2s     => (8, 150ms)
+  100ms, 2s    => (10, 200ms)  // It comes before the answers that would have decided.
+  100001us, 2s => (5, 100ms)
+  50ms, 50ms   => (4, none)  // One at the time limit happens.
+  51ms, 50ms   => (3, none)
+}
+
+// The run may have ended by the restart. With `has_ties`, much else is due at the same time.
+pub fn restarting_setup(seed: u32, tactic: Tactic, has_ties: Bool) -> Setup {
+  var setup = rough_setup(seed, tactic), rng = random.stream(seed, 3)
+  if has_ties {
+    setup.conditions = Conditions { ..setup.conditions, min_delay: 1us, max_delay: 3us }
+    setup.poll_timeout = 5us
+    setup.time_limit = 30us
+  }
+
+  setup.restart_time = rng.between(1, setup.time_limit.micros() + 1) * 1us
+  setup
+}
+
+test "a run with a restart has the same outcome as the plain model" (seed: u32) {
+  setup = restarting_setup(seed, each(Tactic.all), each(false, true))
+  expect run(setup, seed) == plain_run(setup, seed)
+}
+
+test "until the restart, each step is the one that it would have been" (seed: u32, tactic: Tactic) {
+  setup = restarting_setup(seed, tactic, each(false, true))
+  time = setup.restart_time else panic("the setup has a restart")
+  var restarted = Simulation.new(setup, seed)
+  var unbroken = Simulation.new(Setup { ..setup, restart_time: none }, seed)
+  while unbroken.step() is not :run_over and unbroken.network.now < time {
+    expect restarted.step() is not :run_over
+    expect restarted.network.now == unbroken.network.now and restarted.support == unbroken.support
+    expect restarted.outcome(seed) == unbroken.outcome(seed)
+  }
+}
+
+test "a decision from before the restart stands" (seed: u32, tactic: Tactic) {
+  setup = restarting_setup(seed, tactic, each(false, true))
+  time = setup.restart_time else panic("the setup has a restart")
+  restarted = run(setup, seed)
+  for id, fate in run(Setup { ..setup, restart_time: none }, seed).fates {
+    if fate.decision is some(decision) and decision.time < time {
+      expect restarted.fates[id] == fate
+    }
+  }
+}
