@@ -6,7 +6,7 @@ import ./network { Conditions, Percent, Wait }
 import ./node { Rules }
 import ./node_list { NodeList }
 import ./poll { NodeId }
-import ./simulation { NodeCount, Setup, Shares }
+import ./simulation { NodeCount, RestartTime, Setup, Shares }
 
 pub data Options {
   nodes: NodeCount = 300,     // how many nodes there are, including liars
@@ -23,6 +23,7 @@ pub data Options {
   min_delay: Wait = 10ms,  // the shortest time that a message takes
   max_delay: Wait = 100ms,  // the longest time that a message takes
   time_limit: Wait = 30s,  // when a node that's still undecided counts as stalled
+  restart: RestartTime?,  // when undecided honest nodes lose their progress (default: never)
   seed: Size = 1,  // chooses every random event
 }
 
@@ -164,5 +165,6 @@ pub fn Options.setup(self) -> Setup {
     },
     poll_timeout: @timeout,
     time_limit: @time_limit,
+    restart_time: @restart,
   }
 }

@@ -3,7 +3,8 @@ pub fn options_from(line: Str) -> Options { cli.parse<Options>("snowball", line.
 test "each option reaches its own part of the setup" {
   options = options_from(
     "--nodes 50 --liars 7 --tactic balance --start 3:0:1 --sample 9 --quorum 8 --streak 4 "
-      + "--timeout 1s --loss 2.5 --duplication 6 --min-delay 3ms --max-delay 5ms --time-limit 1m"
+      + "--timeout 1s --loss 2.5 --duplication 6 --min-delay 3ms --max-delay 5ms --time-limit 1m "
+      + "--restart 2s"
   )
   expect options.setup() == Setup {
     node_count: 50,
@@ -14,6 +15,7 @@ test "each option reaches its own part of the setup" {
     conditions: Conditions { loss: 2.5, duplication: 6.0, min_delay: 3ms, max_delay: 5ms },
     poll_timeout: 1s,
     time_limit: 1m,
+    restart_time: 2s,
   }
 }
 

@@ -18,6 +18,7 @@ type Knob =
   | min_delay
   | max_delay
   | time_limit
+  | restart
 
 // An option and its value, as they were typed.
 pub data Choice { name: Text, value: Text }
@@ -63,5 +64,6 @@ fn apply(edit options: Options, choice: Choice) {
     :min_delay => options.min_delay = parsed.min_delay
     :max_delay => options.max_delay = parsed.max_delay
     :time_limit => options.time_limit = parsed.time_limit
+    :restart => options.restart = parsed.restart
   }
 }

@@ -32,7 +32,7 @@ test "varying an option is the same as giving it" {
     :nodes => "99"
     :tactic => "silent"
     :start => "1:2:3"
-    :timeout | :min_delay | :max_delay | :time_limit => "17ms"
+    :timeout | :min_delay | :max_delay | :time_limit | :restart => "17ms"
     else => "17"
   }
 
