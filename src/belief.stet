@@ -17,14 +17,14 @@ pub type Belief {
   wins: Map<Proposal, Int> = Map(),
   pub readonly history: ProofOnly<List<PollResult>> = proof_only([]),
 
-  // How many polls at the start of `history` a restart has made the node forget.
-  pub readonly forgotten: ProofOnly<Int> = proof_only(0),
+  // The part of `history` since the node restarted, or all of it if it hasn't.
+  pub readonly remembered: ProofOnly<List<PollResult>> = proof_only([]),
 }
   claim every proposal: Proposal {
     wins_in_a_row(@history, proposal) == if proposal == @last_winner { @streak } else { 0 }
   }
-  claim 0 <= @forgotten <= @history.size and every proposal: Proposal {
-    @confidence(proposal) == @history[@forgotten..].count(result => result == :won(proposal))
+  claim every proposal: Proposal {
+    @confidence(proposal) == @remembered.count(result => result == :won(proposal))
   }
 
   // An undecided node has no full streak, and prefers a proposal with the most confidence.
@@ -51,7 +51,7 @@ pub spec fn wins_in_a_row(history: [PollResult], proposal: Proposal) -> Int {
 
 pub fn Belief.new(preference: Proposal, streak_to_decide: Count) -> Belief {
   claim result.preference == preference and result.streak_to_decide == streak_to_decide
-  claim result.decision is none and result.history.size == 0
+  claim result.decision is none and result.history.size == 0 and result.remembered.size == 0
 
   Belief { streak_to_decide, preference, last_winner: preference }
 }
@@ -60,7 +60,7 @@ pub fn Belief.confidence(self, proposal: Proposal) -> Int { @wins.get(proposal) 
 
 pub fn Belief.record(edit self, poll: PollResult) {
   require @decision is none
-  claim @history == old @history + [poll] and @forgotten == old @forgotten
+  claim @history == old @history + [poll] and @remembered == old @remembered + [poll]
   claim if poll is :failed { @streak == 0 and @preference == old @preference }
 
   // A tie isn't enough to change a node's mind.
@@ -69,6 +69,7 @@ pub fn Belief.record(edit self, poll: PollResult) {
   }
 
   @history = proof_only(@history + [poll])
+  @remembered = proof_only(@remembered + [poll])
   :won(winner) = poll else {
     @streak = 0
     return
@@ -85,11 +86,20 @@ pub fn Belief.record(edit self, poll: PollResult) {
   }
 }
 
+// The node prefers this proposal, and has made no progress toward deciding any.
+pub spec fn Belief.is_fresh(self, preference: Proposal) -> Bool {
+  @preference == preference
+    and @decision is none
+    and @streak == 0
+    and every proposal: Proposal { @confidence(proposal) == 0 }
+}
+
 // Drops all confidence and goes back to `preference`, once a failed poll has ended the streak.
 pub fn Belief.forget(edit self, preference: Proposal) {
   require @decision is none, @streak == 0
+  claim @is_fresh(preference)
 
-  @forgotten = proof_only(@history.size)
+  @remembered = proof_only([])
   @wins = Map()
   @preference = preference
 }

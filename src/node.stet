@@ -158,6 +158,15 @@ pub fn Node.time_out(edit self, poll_number: Int) -> ignorable Poll? {
 // A node that has decided has no open poll, and stays as it is, since its decision has to stand.
 pub fn Node.restart(edit self, preference: Proposal) -> ignorable Poll? {
   require not @needs_poll()
+  claim if old @belief.decision is none {
+    identical(result, old @open_poll)
+      and @belief.history == old @belief.history + [:failed]
+      and @belief.is_fresh(preference)
+  } else {
+    identical(self, old self) and result is none
+  }
+
+  claim if result is some(ended) { @has_just_ended(ended) }
 
   cut_off = try @time_out(@polls_started)
   @belief.forget(preference)

@@ -1,5 +1,6 @@
 // One seeded run: honest nodes and liars, on a simulated network.
 import random { Rng }
+import ./belief { Belief }
 import ./liars { Liars, Query, Support, Tactic, follows_tactic }
 import ./network { Conditions, Network, Wait }
 import ./node { Node, Rules }
@@ -104,6 +105,7 @@ pub type Simulation {
   // Nodes only prefer the proposals that were set, and remember which they started with.
   claim @support.size == @setup.shares.size
   claim every participant in @honest { participant.node.belief.preference < @support.size }
+  claim every participant in @honest { participant.started_with < @support.size }
   claim every proposal, count in @setup.starting_support() {
     count == @honest.count(participant => participant.started_with == proposal)
   }
@@ -147,6 +149,9 @@ pub fn run(setup: Setup, seed: Int) -> Outcome uses nothing {
 
   // An answer reaches a node in no other way.
   claim never uses Node.receive except [Simulation.deliver_answer]
+
+  // A node loses its confidence in no other way.
+  claim never uses Belief.forget except [Simulation.restart_node]
 
   // Only a poll's timer and a restart are spared the network's loss and delays.
   claim never uses Network.schedule except [Simulation.start_poll, Simulation.schedule_restarts]
@@ -219,6 +224,12 @@ pub fn Simulation.new(setup: Setup, seed: Int) -> Simulation {
 
 // These are scheduled first of all, so that they come before anything else that's due with them.
 fn Simulation.schedule_restarts(edit self) {
+  claim Network<Event>.schedule.calls.size
+    == if @setup.restart_time is none { 0 } else { @honest.size }
+  claim before Network<Event>.schedule(_, wait, event) {
+    event is :restart(_) and wait == old @setup.restart_time
+  }
+
   time = @setup.restart_time else return
   for id in 0..@honest.size { @network.schedule(time, :restart(id)) }
 }
@@ -244,7 +255,7 @@ pub inline fn Simulation.step(edit self) -> Progress {
       some(:query(query)) => Simulation.answer_query(query: query) called
       some(:answer(asker, answer)) => Simulation.deliver_answer(asker: asker, answer: answer) called
       some(:timeout(_, poll_number)) => Node.time_out(poll_number: poll_number) called
-      some(:restart(_)) => Node.restart called
+      some(:restart(id)) => Simulation.restart_node(id: id) called
       none => true
     }
   }
@@ -252,6 +263,11 @@ pub inline fn Simulation.step(edit self) -> Progress {
   // An answer reaches its asker just as it arrived, so an old one can't pass for a new one.
   claim before Simulation.deliver_answer(_, asker, answer) {
     last Network<Event>.next_event returned next and next == Event.answer(asker, answer)
+  }
+
+  // A node only restarts when its restart is due.
+  claim before Simulation.restart_node(_, id) {
+    last Network<Event>.next_event returned next and next == Event.restart(id)
   }
 
   // Each poll that ends is handed over, and nothing else changes what a node believes.
@@ -373,6 +389,19 @@ fn Simulation.deliver_answer(edit self, asker: NodeId, answer: Answer) -> Poll? 
 
 // Returns the poll that's cut off, unless the node has decided.
 fn Simulation.restart_node(edit self, id: NodeId) -> Poll? {
+  spec before = (old @honest)[id]
+  claim if before.node.belief.decision is none {
+    identical(result, before.node.open_poll)
+      and @honest[id].node.belief.history == before.node.belief.history + [:failed]
+      and @honest[id].node.belief.is_fresh(before.started_with)
+      and @honest[id].node.open_poll?.number == before.node.polls_started + 1
+  } else {
+    identical(self, old self)
+  }
+
+  // A restart takes no time.
+  claim @network.now == old @network.now
+
   started_with = @honest[id].started_with
   @update_node(id, (edit node) => node.restart(started_with))
 }
