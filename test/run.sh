@@ -69,3 +69,7 @@ test "$(grep -cE '^ *[0-9]+ +([0-9.]+s|-) ' explained)" = "$started"
 "$PROGRAM" explain $hasty --nodes 100000 --liars 1000 --follow 98000-98999 > explained
 expect_line explained '^Polls in all: 99000 won, 0 split, 0 short, 0 open$'
 expect_line explained '^Node 98999 started with A'
+
+# The most nodes can restart. No answer arrives within 10ms, so each node's first poll is cut off.
+"$PROGRAM" explain $hasty --nodes 100000 --liars 1000 --restart 10ms > explained
+expect_line explained '^Polls in all: 99000 won, 0 split, 99000 short, 0 open$'
