@@ -41,7 +41,8 @@
   brought the run's last decision.
 - A restart fails a node's open poll as a timeout would, clears its streak and confidence, and returns it
   to the proposal that it started with. Its next poll starts at once, with the next number.
-- `--restart` has to be longer than zero. Unlike `--timeout`, it's never refused as too long.
+- `--restart` has no upper limit of its own. In any option, a time above 2^60us, which is about 36,000
+  years, is malformed.
 - Nodes are numbered from 0: first those that start with A, then B and so on, and the liars last.
   When the shares don't divide evenly, each running total is rounded down.
 - Liars never poll, and can't answer in another node's name. All of them use the same tactic, and

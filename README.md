@@ -98,7 +98,7 @@ still evenly divided. The others then drifted to A.
 | Result | The poll |
 |-|-|
 | `won` | had a quorum for a proposal |
-| `short` | timed out, and its missing answers could have brought some proposal to the quorum |
+| `short` | timed out or was cut off by a restart, and its missing answers could have brought some proposal to the quorum |
 | `split` | failed in any other way, even if it timed out |
 | `open` | hadn't ended when the run did |
 
@@ -120,6 +120,31 @@ lowest that's undecided.
 `explain` simulates the run twice, so it takes twice as long as `run`. It also needs 250 to 500 bytes for
 each poll of a followed node, which adds up to gigabytes in a stall with millions of very short polls.
 
+## Restart the nodes
+
+What does a power cut cost? `--restart TIME` restarts the honest nodes once, at that simulated time, in
+`run`, `study` or `explain`. These runs are over long before 1m, so the last row has no restart.
+
+    $ tmp/main study --runs 10 --vary restart=1s,2s,1m
+    10 runs of each case, from seed 1.
+
+    restart  agreed  stalled  disagreed  undecided  mistaken  median     90%    last
+         1s      10        0          0      0.00%     0.00%  3.618s  4.043s  4.304s
+         2s      10        0          0      0.00%     0.00%  4.197s  4.699s  5.049s
+         1m      10        0          0      0.00%     0.00%  2.501s  2.850s  3.146s
+    ...
+
+A node's open poll fails, as if it had timed out. The node forgets its streak and its confidence, goes
+back to the proposal that it started with, and starts a new poll at once. In `explain`, the row of the
+poll that was cut off shows the node as the restart leaves it.
+
+**A node that has already decided is left as it is,** since a node never changes its decision. It starts
+no new poll, and goes on answering with that decision.
+
+Nodes restart lowest id first, before anything else that's due at that time. Liars carry on, messages on
+their way still arrive, and the clock, the counts and the numbers of the polls run on. A restart exactly at
+the time limit happens, and one after the run's end doesn't. TIME has to be longer than zero.
+
 ## Options
 
 `tmp/main study --help` and `tmp/main explain --help` list them all, with their defaults.
@@ -131,6 +156,7 @@ each poll of a followed node, which adds up to gigabytes in a stall with million
 | the network | `--loss 5` and `--duplication 1`, in percent, `--min-delay 10ms`, `--max-delay 100ms` |
 | the liars | `--liars 30`, `--tactic balance` |
 | the run | `--seed 1`, `--time-limit 30s` of simulated time |
+| a power cut | `--restart 2s`. There's none by default |
 
 | Tactic | A liar who is polled |
 |-|-|
@@ -143,12 +169,12 @@ each poll of a followed node, which adds up to gigabytes in a stall with million
 
 ## What's proved and what's tested
 
-Proved of a node, for any answers and timeouts in any order:
+Proved of a node, for any answers, timeouts and restarts in any order:
 - A peer counts at most once in a poll, and only if it was asked. Its first answer to the open poll
   always counts.
 - An answer to an old poll changes nothing.
 - A poll is won just when a quorum of different peers backs one proposal. It fails if it times out,
-  or if all have answered with no winner, and that resets the streak to zero.
+  if a restart cuts it off, or if all have answered with no winner, and that resets the streak to zero.
 - A node decides just when one proposal has won a full streak of polls, and never changes its
   decision.
 - A sample has the right number of different peers, and never includes the asker.
@@ -162,14 +188,19 @@ Proved of a run:
   query, with what the asker prefers at that time, and the poll gets a timer of its own.
 - An honest peer that's handed a query answers once, with what it prefers then. A liar answers in its
   own name, as the table of tactics says, with the run's quorum and the honest nodes' true numbers.
-- Every query and answer is sent through the network. Only a poll's timer is spared its loss.
+- Every query and answer is sent through the network. Only polls' timers and restarts are spared its loss.
 - Each query that arrives is handed to its peer, and each answer to its asker, unchanged. A node gets
   answers in no other way.
+- An undecided node that's handed a restart fails its open poll, is left with no streak or confidence and
+  the proposal that it started with, and opens its next poll, all in no time. A decided node is unchanged.
+  A node restarts just when the network hands out a restart for it.
 - A run ends just when every honest node has decided, or the network has nothing more for it within
   the time limit.
 
 Those proofs stop at the network. That it loses, copies and delays messages as it was set to, and
 hands out events in order until the time limit, is only tested. So is that a timer wakes the right node.
+It's also only tested that each node is handed one restart, on time and in order, and that until then the
+run is the one that it would be without `--restart`.
 
 Proved of the reports:
 - A run is judged to have disagreed just when two of its decisions differ, and to have agreed just
