@@ -169,90 +169,97 @@ the time limit happens, and one after the run's end doesn't. TIME has to be long
 
 ## What's proved and what's tested
 
+The proofs start once the options have been read. Reading them, making the cases of `--vary` and passing
+each option to the code that uses it are only tested. The proofs also don't rule out a panic, running out
+of memory or a run that never ends.
+
 Proved of a node, for any answers, timeouts and restarts in any order:
 - A peer counts at most once in a poll, and only if it was asked. Its first answer to the open poll
   always counts.
 - An answer to an old poll changes nothing.
 - A poll is won just when a quorum of different peers backs one proposal. It fails if it times out,
-  if a restart cuts it off, or if all have answered with no winner, and that resets the streak to zero.
+  if a restart cuts it off, or if all have answered with no winner. A failed poll resets the streak to zero.
 - A node decides just when one proposal has won a full streak of polls, and never changes its
   decision.
-- A sample has the right number of different peers, and never includes the asker.
 
 Proved of a run:
-- Every honest node follows the rules that were set, and a decision stands until the run ends. The
-  outcome then has each node's own decision, or its lack of one.
-- The outcome has as many nodes starting with each proposal as the `started` column counts. If every
-  proposal has one, the run isn't misled.
-- A poll's sample is drawn from all of the other nodes, including liars. Each peer in it is sent one
-  query, with what the asker prefers at that time, and the poll gets a timer of its own.
-- An honest peer that's handed a query answers once, with what it prefers then. A liar answers in its
+- Every honest node uses the same sample size, quorum and streak. A decision stands until the run ends,
+  and the run is judged on each node's own decision, or its lack of one.
+- As many nodes start with each proposal as the `started` column counts. If every proposal has at least
+  one, the run isn't misled.
+- A poll asks the right number of different peers, and never the asker. Each is sent one query, with what
+  the asker prefers at that time, and the poll gets a timer of its own.
+- An honest peer answers each query that reaches it once, with what it prefers then. A liar answers in its
   own name, as the table of tactics says, with the run's quorum and the honest nodes' true numbers.
-- Every query and answer is sent through the network. Only polls' timers and restarts are spared its loss.
-- Each query that arrives is handed to its peer, and each answer to its asker, unchanged. A node gets
-  answers in no other way.
-- An undecided node that's handed a restart fails its open poll, is left with no streak or confidence and
-  the proposal that it started with, and opens its next poll, all in no time. A decided node is unchanged.
-  A node restarts just when the network hands out a restart for it.
-- A run ends just when every honest node has decided, or the network has nothing more for it within
+- Every query and answer is sent through the network, where it can be lost. One that arrives reaches its
+  node unchanged, and a node gets answers in no other way.
+- When an undecided node restarts, its open poll fails, it loses its streak and confidence, it goes back
+  to the proposal that it started with, and it opens its next poll, all in no time. A decided node is
+  unchanged.
+- A run ends just when every honest node has decided, or no message, timer or restart is left within
   the time limit.
 
-Those proofs stop at the network. That it loses, copies and delays messages as it was set to, and
-hands out events in order until the time limit, is only tested. So is that a timer wakes the right node.
-It's also only tested that each node is handed one restart, on time and in order, and that until then the
-run is the one that it would be without `--restart`.
+Only tested, of a run:
+- The network loses, copies and delays messages as it was set to, and events happen in order until the
+  time limit.
+- Every other node, honest or lying, has the same chance of being in a sample. A `random` liar backs each
+  proposal equally often.
+- A poll times out just when its own timer is due, and an undecided node always goes on to its next poll.
+  So it isn't proved that a stall comes from the method, and not from a fault in the simulation.
+- Each undecided node restarts once, on time and in order. Until then, the run is the one that it would be
+  without `--restart`.
+- The honest nodes start in the shares that were set, rounded as NOTES.md says.
 
 Proved of the reports:
 - A run is judged to have disagreed just when two of its decisions differ, and to have agreed just
   when every honest node has the same one. `run` prints that verdict, and after a disagreement a line
-  for each proposal that was decided, with its nodes.
+  for each proposal that was decided.
 - A run is judged to be misled just when an honest node decided a proposal that none started with.
-  `run` then ends its verdict with `MISLED`, and a line for each such proposal with its nodes.
-- A run's mistaken nodes are counted by the rule above, and are never fewer than those that decided a
-  proposal which no honest node started with. A study adds up those counts.
+  `run` then ends its verdict with `MISLED`, and a line for each such proposal.
+- A run's mistaken nodes are counted by the rule under "Study many runs". They're never fewer than those
+  that decided a proposal which no honest node started with. A study adds up those counts.
 - A study sums up one run for each seed that was asked for, in each of its cases.
-- A study's list of disagreements has a line for every one of those runs that disagreed, and for no
-  other. The line has the case's options, the seed, and the true number of nodes that decided each
-  proposal.
-- A study's list of stalls has a line for each case that stalled, with its options and those seeds.
-- Its list of misled runs has the same form, with just the seeds that are misled when they're run
-  alone. That list ends the report just when a case has a proposal that no honest node starts with,
-  and no other study has a misled run.
+- A study's list of disagreements has a line for every run that disagreed, and for no other. The line has
+  the case's options, the seed, and the true number of nodes that decided each proposal.
+- A study finds just the seeds that stall, and just those that are misled. Its `Stalls` and `Misled` lists
+  have a line for each case with such a seed, which gives the case's options.
+- The `Misled` list is there just when a case has a proposal that no honest node starts with. No other
+  study has a misled run.
 - The whole report is printed. It depends on the options alone, and on no clock or other input.
-- Options that are valid separately are refused as a setup just when they conflict, and the default
-  quorum is two thirds of the sample, rounded up.
-- No case is run whose nodes times runs are over 30,000,000, and the check refuses no smaller one. A
+- `--liars`, `--sample`, `--quorum` and the delays are refused together just when they conflict with each
+  other or with `--nodes`. The default quorum is two thirds of the sample, rounded up.
+- No case is run whose nodes times runs are over 30,000,000, and no smaller one is refused for its size. A
   study that's refused has run none of its cases.
 
-Those proofs start from the parsed options and the cases that `--vary` makes. Parsing them, making the
-cases and passing each option to its place in the setup are only tested. So are the columns and
-numbers in the tables, the decision times, the order of a verdict's proposals, that `MISLED` lists no
-others, and how proposals, options and ranges of ids or seeds are spelled.
+Only tested, of the reports:
+- A printed list of nodes or seeds, such as `0-2, 7`, has all of those that were found, and no others.
+- The tables' columns and numbers, and the decision times.
+- The names and order of proposals, the quoting of options, and that `MISLED` lists no other proposal.
 
 Proved of an explanation:
-- It begins with just what `run` prints for those options. The run that it takes its notes from has the
-  very same outcome, whatever is followed and whatever the step.
+- It begins with just what `run` prints for those options. The run that it explains has the very same
+  outcome, whatever is followed and whatever the step.
 - The polls in the table over time and the open ones add up to the polls that were started.
-- Given a poll's votes, it's called won, short or split by the rules above.
-- With `--follow`, the account has just the nodes in the parsed list, which are honest and 1,000 at most.
 - A followed node has one row for each poll that it started, numbered in order. If it decided, its last
   rows are a full streak of wins for that proposal, and end at the time of its decision.
-- A step is refused for the time limit's sake just when it's below a ten-thousandth of it. No refusal
-  comes after the run has started.
+- The rule that calls a poll won, short or split is the one in the table of results.
+- The check on `--follow` passes only honest nodes, and 1,000 at most. The check on `--every` against the
+  time limit refuses just a step below a ten-thousandth of it. No refusal comes after the run has started.
 
-Those proofs stop at the account that the two new parts are printed from. Printing it is only tested. So
-are the row and column of the table over time in which a poll is counted, that table's counts of nodes,
-the other numbers in a node's rows, the default step and nodes, reading `--follow`, and that no good list
-is refused. Whole explanations are compared with a plain version, src/explain_report.tests, which works
-from the model's log of every poll.
+Only tested, of an explanation:
+- It makes those two checks, accepts every good list, and uses the step and the nodes that were asked for,
+  or else the defaults.
+- Each failed poll is shown as short or split by that rule.
+- The row and column of the table over time in which a poll is counted, that table's counts of nodes, and
+  the other numbers in a node's rows.
+- Printing the table over time and the nodes' rows.
 
-Also only tested: that samples and `random` liars are uniform, and that the honest nodes start in the
-shares that were set, rounded as NOTES.md says.
-Whole runs are compared with a plain model, src/model.tests, on generated networks with every tactic.
-The model draws the same random numbers, and shares the code for samples and starting shares.
+The tests compare whole runs with a plain model, src/model.tests, on generated networks with every tactic.
+The model draws the same random numbers, and shares the code for samples and starting shares. Whole
+explanations are compared with a plain version, src/explain_report.tests, which works from the model's log
+of every poll.
 
 Checked as the program runs: each option's range, including the limit on `--nodes`, before any run
-starts, and that no answer comes from a peer that wasn't asked. The proofs cover calls that return, so
-they don't rule out a panic, running out of memory or a run that never ends.
+starts, and that no answer comes from a peer that wasn't asked.
 
 Nothing proves that honest nodes agree. Snowball doesn't promise that, and it's what you're measuring.
