@@ -189,7 +189,7 @@ Proved of a run:
   one, the run isn't misled.
 - A poll asks the right number of different peers, and never the asker. Each is sent one query, with what
   the asker prefers at that time, and the poll gets a timer of its own.
-- An honest peer answers each query that reaches it once, with what it prefers then. A liar answers in its
+- An honest peer that's handed a query answers once, with what it prefers then. A liar answers in its
   own name, as the table of tactics says, with the run's quorum and the honest nodes' true numbers.
 - Every query and answer is sent through the network, where it can be lost. One that arrives reaches its
   node unchanged, and a node gets answers in no other way.
@@ -228,7 +228,7 @@ Proved of the reports:
 - The whole report is printed. It depends on the options alone, and on no clock or other input.
 - `--liars`, `--sample`, `--quorum` and the delays are refused together just when they conflict with each
   other or with `--nodes`. The default quorum is two thirds of the sample, rounded up.
-- No case is run whose nodes times runs are over 30,000,000, and no smaller one is refused for its size. A
+- No case is run whose nodes times runs are over 30,000,000, and that check refuses no smaller one. A
   study that's refused has run none of its cases.
 
 Only tested, of the reports:
