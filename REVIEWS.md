@@ -39,3 +39,44 @@ None of these breaks a written rule, but each could hurt a user.
 5. **Rounding the shares favors the last proposal.** With `--liars 150`, `--start 1:1000` gives A no node,
    but `--start 1000:1` gives B one. So when `--tactic stubborn` wins all 150 over to B in that run, it's
    reported as `AGREED`, with no `MISLED`. It follows the rounding rule in NOTES.md.
+
+## 2027-01-09, at d109c36
+
+**No bug found.** The five points above are still open.
+
+### What I tried
+This review looked where the one above didn't. Its scripts aren't committed.
+
+- **The odds, against exact arithmetic.** A model that draws the program's own random numbers can't see a
+  bias in them. So I worked out the exact chances of agreeing, stalling and disagreeing for six networks of
+  4 or 5 nodes with a fixed delay, two of them with a restart, and ran a million seeds of each. I also
+  worked out the mean number of polls for 5,000 nodes under loss, duplication, a tight timeout and silent
+  liars. All 22 figures were within two standard errors.
+- **Old seeds, against old builds,** for 300 sets of options with up to 700 nodes. `run`, `study` and
+  `explain` print the same bytes as they did before `--restart` (cfdaed0). `run` also matches the build
+  from before `MISLED` (e7d83b8), apart from that finding.
+- **The time before a restart.** For those 300, each row of `explain` before the restart is the same
+  without the option. For 100 of them, a study says the same on one core as on four, and a development
+  build gives the same explanation.
+- **Repeating a finding,** as README.md says to. I pasted 991 findings from 25 studies into a shell, with
+  quoted times, signed numbers, and options that override the study's own. Each happened again.
+- **Output that can't be written:** a full disk, a file cut short by a size limit, and a closed output.
+  Each says so and exits with 101, so a lost report can't pass for a whole one.
+- **Odd text:** bytes that aren't UTF-8, tabs and newlines in `--vary`, decimal commas, and fractions of a
+  microsecond. Each was refused with exit 2.
+- **Other shapes of large input:** 12 million tied decision times (1 s), 15 million runs of two nodes
+  (9 s), a million timers that outlive their polls (7 s), and 9,000 proposals among 10,000 nodes with
+  `balance` (80 s, against 46 s with `random`).
+
+### For the owner to decide
+Neither gives a wrong answer, but each could surprise a user on a small machine.
+
+6. **`stuff` makes a large sample much dearer than points 2 and 3 suggest.** Each lie is a quorum of
+   messages, so doubling the sample nearly quadruples them.
+   `run --nodes 1000 --sample 400 --liars 100 --start 1:0 --streak 3` took 2 s and 69 MB with
+   `--tactic stubborn`, and 62 s and 371 MB with `--tactic stuff`, for the same 2,700 polls. A default study
+   is 100 such runs. That's the tactic as it's described, but README.md's warning on work doesn't name it.
+7. **README.md's memory figures are typical, and aren't upper bounds.** It gives about 2.5 GB for a case at
+   the limit, which held for 5, 10 and 300 nodes. But `study --nodes 2 --sample 1 --streak 1 --runs 15000000`
+   took 4.8 GB. It gives 250 to 500 bytes for each followed poll, which held for two proposals. With 26 it
+   was about 800.
