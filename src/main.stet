@@ -2,13 +2,15 @@
 import cli
 import io
 import ./account
+import ./belief { Count }
 import ./explain_report
 import ./options { Conflict, Focus, Options, Plan }
+import ./poll { NodeId }
 import ./run_report
-import ./simulation
+import ./simulation { Setup, Simulation }
 import ./study { Disagreement }
 import ./study_report { Row, disagreement_line, entry }
-import ./sweep
+import ./sweep { Case }
 
 // Simulates nodes that settle on a proposal by polling small random samples of their peers.
 type Command =
@@ -18,117 +20,129 @@ type Command =
 
 Command is cli.Cli
 
+// What a command asks for, once its options have been checked.
+type Job =
+  | run(Setup, seed: Size)
+  | study(cases: List<Case>, first_seed: Size, run_count: Count)
+  | explain(Setup, seed: Size, step: Duration?, followed: Set<NodeId>?)
+
 // A case's runs are all kept in memory, so none is started that's over the limit.
 claim before study.run(setup, _, run_count) { setup.node_count * run_count <= 30_000_000 }
 
-fn report(command: Command) -> Text uses nothing {
+fn job_for(command: Command) -> Job uses nothing {
   claim if succeeds {
-    result == match command {
-      :run(options) => report_run(options)
-      :study(options, plan) => report_study(options, plan)
-      :explain(options, focus) => report_explain(options, focus)
+    match command {
+      :run(options) => identical(result, Job.run(options.setup(), options.seed))
+      :study(options, plan) => result is :study(cases, first_seed, run_count)
+        and identical(cases, sweep.cases(options, plan.vary))
+        and first_seed == options.seed
+        and run_count == plan.runs
+      :explain(options, _) => result is :explain(setup, seed, _, _)
+        and identical(setup, options.setup())
+        and seed == options.seed
     }
   }
 
   match command {
-    :run(options) => report_run(options)
-    :study(options, plan) => report_study(options, plan)
-    :explain(options, focus) => report_explain(options, focus)
+    :run(options) => :run(options.setup(), options.seed)
+    :study(options, plan) => {
+      cases = sweep.cases(options, plan.vary)
+      for case in cases { plan.check_size(case.setup.node_count) }
+      plan.check_seeds(options.seed)
+      :study(cases, options.seed, plan.runs)
+    }
+    :explain(options, focus) => {
+      setup = options.setup()
+      focus.check_step(setup)
+      :explain(setup, options.seed, focus.step, focus.followed(setup))
+    }
   }
 }
 
-fn report_run(options: Options) -> Text {
-  claim if succeeds {
-    result.contains(run_report.verdict(simulation.run(options.setup(), options.seed)))
+fn report(job: Job) -> Text uses nothing {
+  claim result == match job {
+    :run(setup, seed) => report_run(setup, seed)
+    :study(cases, first_seed, run_count) => report_study(cases, first_seed, run_count)
+    :explain(setup, seed, step, followed) => report_explain(setup, seed, step, followed)
   }
 
-  setup = options.setup()
-  run_report.describe(setup, simulation.run(setup, options.seed))
+  match job {
+    :run(setup, seed) => report_run(setup, seed)
+    :study(cases, first_seed, run_count) => report_study(cases, first_seed, run_count)
+    :explain(setup, seed, step, followed) => report_explain(setup, seed, step, followed)
+  }
 }
 
-fn report_explain(options: Options, focus: Focus) -> Text {
+fn report_run(setup: Setup, seed: Size) -> Text {
+  claim result.contains(run_report.verdict(simulation.run(setup, seed)))
+
+  run_report.describe(setup, simulation.run(setup, seed))
+}
+
+fn report_explain(setup: Setup, seed: Size, step: Duration?, followed: Set<NodeId>?) -> Text {
   // Explaining a run never changes it.
-  claim if succeeds {
-    if report_run(options) returns plain { result.starts_with(plain) }
-  }
+  claim result.starts_with(report_run(setup, seed))
 
-  // Options are refused before the run starts.
-  claim if fails { account.of_run never called }
-
-  setup = options.setup()
-  focus.check_step(setup)
-  followed = focus.followed(setup)
-  explain_report.describe(setup, account.of_run(setup, options.seed, focus.step, followed))
+  explain_report.describe(setup, account.of_run(setup, seed, step, followed))
 }
 
-fn report_study(options: Options, plan: Plan) -> Text {
-  claim if succeeds { result.starts_with(plan.runs.with_noun("run", "runs")) }
-
-  // A study that's refused is refused at once, even if only its last case is at fault.
-  claim if fails { study.run never called }
+fn report_study(cases: [Case], first_seed: Size, run_count: Count) -> Text {
+  claim result.starts_with(run_count.with_noun("run", "runs"))
 
   // Whichever case and seed it happens in, a disagreement is in the report.
-  claim if succeeds {
-    every case in sweep.cases(options, plan.vary) {
-      every index in 0..plan.runs {
-        outcome = simulation.run(case.setup, options.seed + index)
-        if outcome.has_disagreement() {
-          any found: Disagreement {
-            found.is_true_of(outcome)
-              and result.contains(entry(disagreement_line(case.choices, found)))
-          }
+  claim every case in cases {
+    every index in 0..run_count {
+      outcome = simulation.run(case.setup, first_seed + index)
+      if outcome.has_disagreement() {
+        any found: Disagreement {
+          found.is_true_of(outcome)
+            and result.contains(entry(disagreement_line(case.choices, found)))
         }
       }
     }
   }
 
   // Each case has one row, from its own setup and the same seeds as the rest.
-  claim if succeeds {
-    result
-      == study_report.describe(
-        options.seed,
-        plan.runs,
-        sweep.cases(options, plan.vary).map(case => {
-          Row {
-            choices: case.choices,
-            can_be_misled: case.setup.can_be_misled(),
-            summary: study.run(case.setup, options.seed, plan.runs),
-          }
-        }),
-      )
-  }
-
-  cases = sweep.cases(options, plan.vary)
-  for case in cases { plan.check_size(case.setup.node_count) }
-  plan.check_seeds(options.seed)
+  claim result == study_report.describe(first_seed, run_count, cases.map(case => {
+    Row {
+      choices: case.choices,
+      can_be_misled: case.setup.can_be_misled(),
+      summary: study.run(case.setup, first_seed, run_count),
+    }
+  }))
 
   rows = cases.map(case => {
     Row {
       choices: case.choices,
       can_be_misled: case.setup.can_be_misled(),
-      summary: study.run(case.setup, options.seed, plan.runs),
+      summary: study.run(case.setup, first_seed, run_count),
     }
   })
 
-  study_report.describe(options.seed, plan.runs, rows)
+  study_report.describe(first_seed, run_count, rows)
 }
 
 fn main() -> u8 {
   // The command that was read is carried out, and its report is printed whole.
   claim cli.read<Command> called
-  claim after cli.read<Command>(_, _, _, _, _) returned command { report(command) called }
+  claim after cli.read<Command>(_, _, _, _, _) returned command { job_for(command) called }
+  claim after job_for(_) returned job { report(job) called }
   claim every report(_) returned text {
     result == 0 and io.printed() == text.trim_end().bytes + "\n"
   }
 
+  // Options are refused before any run starts, even if only a study's last case is at fault.
+  claim if result != 0 { report never called }
+  claim never uses Simulation.new except [report]
+
   command = cli.read<Command>("snowball") catch e { return cli.report(e) }
-  text = report(command) catch e {
+  job = job_for(command) catch e {
     return match e {
       Conflict(conflict) => cli.report(cli.invalid("snowball", conflict.message))
       cli.Error(bad_value) => cli.report(bad_value)
     }
   }
 
-  Console.print(text.trim_end())
+  Console.print(report(job).trim_end())
   0
 }
