@@ -1078,3 +1078,20 @@ test "each command's help has --restart" with scenarios {
     expect run_command("{command} --help").stdout.contains("--restart TIME")
   })
 }
+
+// This starts no run, so it's safe to try on options that would use up the machine.
+fn is_accepted(line: Str) -> Bool {
+  command = cli.parse<Command>("snowball", line.words().list()) catch e { panic("{e}") }
+  _ = job_for(command) catch _ { return false }
+  true
+}
+
+test "options that would run out of memory aren't accepted" {
+  command = each("run", "explain", "study")
+  options = each(
+    "--nodes 20000 --sample 19999 --time-limit 1ms",
+    "--nodes 3000 --sample 2999 --liars 300 --tactic stuff --streak 1",
+    "--timeout 1us",
+  )
+  expect not is_accepted("{command} {options}")
+}
