@@ -11,6 +11,7 @@ import ./simulation { Setup, Simulation }
 import ./study { Disagreement }
 import ./study_report { Row, disagreement_line, entry }
 import ./sweep { Case }
+import ./workload
 
 // Simulates nodes that settle on a proposal by polling small random samples of their peers.
 type Command =
@@ -28,6 +29,12 @@ type Job =
 
 // A case's runs are all kept in memory, so none is started that's over the limit.
 claim before study.run(setup, _, run_count) { setup.node_count * run_count <= 30_000_000 }
+
+// So are a run's messages, so the same goes for them, whichever command starts it.
+claim before report_run(setup, _) { workload.is_within_limit(setup) }
+claim before study.run(setup, _, _) { workload.is_within_limit(setup) }
+claim before account.of_run(setup, _, _, _) { workload.is_within_limit(setup) }
+claim never uses Simulation.new except [report_run, study.run, account.of_run]
 
 fn job_for(command: Command) -> Job uses nothing {
   claim if succeeds {
