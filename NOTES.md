@@ -14,7 +14,7 @@
 5. A node never changes its decision, even in a restart.
 6. Every disagreement between honest nodes is reported, and none is made up.
 7. The same options and seed always give the same report. A seed that a student wrote down still gives
-   the same run: the same decisions, times and messages.
+   the same run, if its options are accepted: the same decisions, times and messages.
 8. A node that decided a proposal which no honest node started with always counts as mistaken.
 9. Every misled run is reported, by `run` and by `study`, and none is made up.
 10. Explaining a run never changes it. It's the very run that `run` and `study` have for those options
@@ -22,6 +22,8 @@
 11. An explanation is true and whole. Every poll is counted exactly once, and a node's rows are the
     polls that it really had, leading to the decision that the verdict gives it.
 12. Until its restart, a run is the very run that it would be without `--restart`.
+13. Options whose round times overlap is over 10,000,000 are refused before any run starts, even if only
+    a study's last case is too large. That limit refuses nothing smaller.
 
 ## Other rules
 - A poll ends as soon as a proposal has a quorum, so the rest of its answers are "too late". An answer
@@ -53,7 +55,7 @@
   be longer than zero.
 - A run ends at the last honest decision. A decision exactly at the time limit counts.
 - A run has stalled if an honest node is still undecided at the time limit. It might have decided later.
-- A run's work has no limit.
+- A run's work has no limit. Only its round times overlap has one, which is checked after everything else.
 - Every case of a study uses the same seeds. `--vary` overrides the plain option of the same name,
   which still has to be in its own range.
 - A finding's options are quoted for a shell where they need it, as in `--timeout '1m 30s'`.

@@ -27,6 +27,13 @@ type Job =
   | study(cases: List<Case>, first_seed: Size, run_count: Count)
   | explain(Setup, seed: Size, step: Duration?, followed: Set<NodeId>?)
 
+fn Job.setups(self) -> List<Setup> {
+  match self {
+    :run(setup, _) | :explain(setup, _, _, _) => [setup]
+    :study(cases, _, _) => cases.map(case => case.setup)
+  }
+}
+
 // A case's runs are all kept in memory, so none is started that's over the limit.
 claim before study.run(setup, _, run_count) { setup.node_count * run_count <= 30_000_000 }
 
@@ -50,7 +57,7 @@ fn job_for(command: Command) -> Job uses nothing {
     }
   }
 
-  match command {
+  job: Job = match command {
     :run(options) => :run(options.setup(), options.seed)
     :study(options, plan) => {
       cases = sweep.cases(options, plan.vary)
@@ -64,6 +71,9 @@ fn job_for(command: Command) -> Job uses nothing {
       :explain(setup, options.seed, focus.step, focus.followed(setup))
     }
   }
+
+  if job.setups().any(workload.is_too_large) { fail Conflict.too_many_messages }
+  job
 }
 
 fn report(job: Job) -> Text uses nothing {

@@ -1095,3 +1095,21 @@ test "options that would run out of memory aren't accepted" {
   )
   expect not is_accepted("{command} {options}")
 }
+
+test "a run that's too large is refused, with the limit and what to change" with scenarios {
+  command = each(
+    "run --nodes 20000 --sample 19999 --time-limit 1ms",
+    "explain --timeout 1us",
+    "study --nodes 1000 --tactic stuff --sample 100 --quorum 100 --vary liars=990,991",
+    "study --vary timeout=1us,250ms",
+  )
+  stderr = "snowball: a run could have over 10,000,000 messages on their way at once, "
+    + "so lower --sample or --nodes, or raise --timeout (see --help)\n"
+  with_tool(() => {
+    expect run_command(command) == CommandResult { exit_code: 2, stderr }
+  })
+}
+
+test "the limit on messages goes by a study's cases, and not by an option that they override" {
+  expect is_accepted("study --timeout 1us --vary timeout=250ms,1s")
+}

@@ -82,6 +82,7 @@ pub table Conflict    | message: LogLine {
   quorum_too_large    | "--quorum can't be more than --sample"
   delays_out_of_order | "--min-delay can't be more than --max-delay"
   too_many_runs       | "a case's --nodes times --runs can be 30,000,000 at most, so split the study by --seed"
+  too_many_messages   | "a run could have over 10,000,000 messages on their way at once, so lower --sample or --nodes, or raise --timeout"
   too_few_seeds       | "--seed is too large to leave a seed for each of --runs"
   cannot_vary         | "--vary has to name one of run's options, other than seed, as in --vary loss=0,5"
   varied_twice        | "--vary names the same option twice"
