@@ -1113,3 +1113,10 @@ test "a run that's too large is refused, with the limit and what to change" with
 test "the limit on messages goes by a study's cases, and not by an option that they override" {
   expect is_accepted("study --timeout 1us --vary timeout=250ms,1s")
 }
+
+test "a second restart is refused, and isn't dropped" with scenarios {
+  with_tool(() => {
+    refused = run_command("run --restart 1s --restart=2s")
+    expect refused.exit_code == 2 and refused.stdout == "" and refused.stderr.contains("--restart")
+  })
+}
