@@ -1120,3 +1120,34 @@ test "a second restart is refused, and isn't dropped" with scenarios {
     expect refused.exit_code == 2 and refused.stdout == "" and refused.stderr.contains("--restart")
   })
 }
+
+// In the tiny network, each restart time and each streak here gives a different report.
+type Amount = Int where 1 <= it <= 3
+data Typed { is_restart: Bool, amount: Amount, is_joined: Bool }
+type Typing = List<Typed> where it.size <= 5
+
+fn spelled(typed: Typed) -> Text {
+  gap = if typed.is_joined { "=" } else { " " }
+  if typed.is_restart { "--restart{gap}{typed.amount}ms" } else { "--streak{gap}{typed.amount}" }
+}
+
+test "a restart happens or is refused, and another option takes its last value" (typing: Typing)
+    with scenarios {
+  command = "{each("run", "explain", "study --runs 2", "study --runs 2 --vary restart=5ms")} {tiny}"
+  restarts = typing.filter(typed => typed.is_restart)
+  streak = typing.last_where(typed => not typed.is_restart)?.amount else 2
+  with_tool(() => {
+    printed = run_command("{command} {typing.map(spelled).join(" ")}")
+    if restarts.size > 1 {
+      stderr = "snowball: --restart can only be given once (see --help)\n"
+      expect printed == CommandResult { exit_code: 2, stderr }
+    } else {
+      var plain = "{command} --streak {streak}"
+      if restarts is [only] and not command.contains("--vary") {
+        plain.add(" --restart {only.amount}ms")
+      }
+
+      expect printed.exit_code == 0 and printed == run_command(plain)
+    }
+  })
+}
