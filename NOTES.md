@@ -24,6 +24,7 @@
 12. Until its restart, a run is the very run that it would be without `--restart`.
 13. Options whose round times overlap is over 10,000,000 are refused before any run starts, even if only
     a study's last case is too large. That limit refuses nothing smaller.
+14. A `--restart` is never dropped for a second one. Options with two are refused before any run starts.
 
 ## Other rules
 - A poll ends as soon as a proposal has a quorum, so the rest of its answers are "too late". An answer
@@ -43,6 +44,7 @@
   brought the run's last decision.
 - A restart fails a node's open poll as a timeout would, clears its streak and confidence, and returns it
   to the proposal that it started with. Its next poll starts at once, with the next number.
+- Two `--restart`s are refused even if `--vary restart=` would override them.
 - `--restart` has no upper limit of its own. In any option, a time above 2^60us, which is about 36,000
   years, is malformed.
 - Nodes are numbered from 0: first those that start with A, then B and so on, and the liars last.

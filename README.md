@@ -48,7 +48,8 @@ polls, as with `--timeout 1ms`. Lower `--time-limit` to match.
 
 Add the options from any of those lines to the study's own, without `--runs` and `--vary`. The same
 run happens again, and this time the nodes are named. A line under `Stalls` or `Misled` may list
-several seeds, as in `--seed 1-3, 7`, so choose one of them.
+several seeds, as in `--seed 1-3, 7`, so choose one of them. If the line has a `--restart`, that replaces
+the study's own, so leave the study's out.
 
     $ tmp/main run --liars 15 --streak 3 --seed 9
     Seed 9: 285 honest nodes and 15 liars (flatter). Sample 20, quorum 14, streak 3.
@@ -144,6 +145,10 @@ no new poll, and goes on answering with that decision.
 Nodes restart lowest id first, before anything else that's due at that time. Liars carry on, messages on
 their way still arrive, and the clock, the counts and the numbers of the polls run on. A restart exactly at
 the time limit happens, and one after the run's end doesn't. TIME has to be longer than zero.
+
+A run has one power cut at most, so a second `--restart` is refused, even with the same time. Any other
+option that's repeated takes its last value, except that each `--vary` adds to the others.
+`--vary restart=` overrides a plain `--restart`.
 
 ## Options
 

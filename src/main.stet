@@ -4,7 +4,7 @@ import io
 import ./account
 import ./belief { Count }
 import ./explain_report
-import ./options { Conflict, Focus, Options, Plan }
+import ./options { Conflict, Focus, Options, Plan, check_restarts }
 import ./poll { NodeId }
 import ./run_report
 import ./simulation { Setup, Simulation }
@@ -43,7 +43,8 @@ claim before study.run(setup, _, _) { workload.is_within_limit(setup) }
 claim before account.of_run(setup, _, _, _) { workload.is_within_limit(setup) }
 claim never uses Simulation.new except [report_run, study.run, account.of_run]
 
-fn job_for(command: Command) -> Job uses nothing {
+// `words` is the command line that `command` was read from.
+fn job_for(command: Command, words: [Text]) -> Job uses nothing {
   claim if succeeds {
     match command {
       :run(options) => identical(result, Job.run(options.setup(), options.seed))
@@ -72,6 +73,7 @@ fn job_for(command: Command) -> Job uses nothing {
     }
   }
 
+  check_restarts(words)
   if job.setups().any(workload.is_too_large) { fail Conflict.too_many_messages }
   job
 }
@@ -143,7 +145,7 @@ fn main() -> u8 {
   // The command that was read is carried out, and its report is printed whole.
   claim cli.read<Command> called
   claim after cli.read<Command>(_, _, _, _, _) returned command { job_for(command) called }
-  claim after job_for(_) returned job { report(job) called }
+  claim after job_for(_, _) returned job { report(job) called }
   claim every report(_) returned text {
     result == 0 and io.printed() == text.trim_end().bytes + "\n"
   }
@@ -153,7 +155,7 @@ fn main() -> u8 {
   claim never uses Simulation.new except [report]
 
   command = cli.read<Command>("snowball") catch e { return cli.report(e) }
-  job = job_for(command) catch e {
+  job = job_for(command, Env.args().map(arg => "{arg}")) catch e {
     return match e {
       Conflict(conflict) => cli.report(cli.invalid("snowball", conflict.message))
       cli.Error(bad_value) => cli.report(bad_value)

@@ -1081,8 +1081,9 @@ test "each command's help has --restart" with scenarios {
 
 // This starts no run, so it's safe to try on options that would use up the machine.
 fn is_accepted(line: Str) -> Bool {
-  command = cli.parse<Command>("snowball", line.words().list()) catch e { panic("{e}") }
-  _ = job_for(command) catch _ { return false }
+  words = line.words().list()
+  command = cli.parse<Command>("snowball", words) catch e { panic("{e}") }
+  _ = job_for(command, words.map(word => "{word}")) catch _ { return false }
   true
 }
 
@@ -1149,5 +1150,26 @@ test "a restart happens or is refused, and another option takes its last value" 
 
       expect printed.exit_code == 0 and printed == run_command(plain)
     }
+  })
+}
+
+test "a varied restart overrides a plain one" with scenarios {
+  study = "study --nodes 40 --liars 6 --sample 8 --streak 4 --runs 5"
+  stdout = """
+    5 runs of each case, from seed 1.
+
+    restart  agreed  stalled  disagreed  undecided  mistaken  median     90%    last
+      200ms       4        0          1      0.00%     0.59%  2.286s  3.479s  4.148s
+         1m       5        0          0      0.00%     0.00%  2.558s  3.806s  4.809s
+
+    Disagreements:
+      --restart 200ms --seed 2: 33 decided A, 1 decided B
+
+    Stalls: none
+
+    """
+  with_tool(() => {
+    expect run_command("{study} --restart 400ms --vary restart=200ms,1m")
+      == CommandResult { stdout }
   })
 }

@@ -86,10 +86,17 @@ pub table Conflict    | message: LogLine {
   too_few_seeds       | "--seed is too large to leave a seed for each of --runs"
   cannot_vary         | "--vary has to name one of run's options, other than seed, as in --vary loss=0,5"
   varied_twice        | "--vary names the same option twice"
+  restarted_twice     | "--restart can only be given once"
   step_too_short      | "--every can't be less than a ten-thousandth of --time-limit"
   follows_no_node     | "--follow names a node that doesn't exist. Ids go from 0 to one less than --nodes"
   follows_liar        | "--follow names a liar, and liars never poll. They have the highest ids"
   follows_too_many    | "--follow can name 1,000 different nodes at most"
+}
+
+// Parsing keeps only an option's last value, so this looks at the words that were parsed. A List in
+// Options would keep them all, but --help would then say that the option can be repeated.
+pub fn check_restarts(words: [Text]) {
+  if words.count(word => word.cut('=').0 == "--restart") > 1 { fail Conflict.restarted_twice }
 }
 
 // A study keeps all of a case's runs in memory.
