@@ -1173,3 +1173,28 @@ test "a varied restart overrides a plain one" with scenarios {
       == CommandResult { stdout }
   })
 }
+
+const warning =
+  "warning: if a run stalls, it could take minutes or more. Lower --time-limit to shorten it.\n"
+
+test "a run that could stall for minutes has a warning, and the same report" with scenarios {
+  stdout = """
+    Seed 1: 300 honest nodes and 0 liars. Sample 20, quorum 14, streak 10.
+
+    AGREED: every honest node decided the same proposal.
+
+    proposal  started  decided
+    A             150        0
+    B             150      300
+
+    Decisions: first 0.0107s, median 0.0131s, 90% 0.0139s, last 0.0149s
+    Polls:     5049 started, 16.8 per honest node
+    Messages:  201960 sent, 0 lost, 0 duplicated
+    Answers:   84908 counted, 16066 too late, 0 repeated
+
+    """
+  with_tool(() => {
+    expect run_command("run --min-delay 100us --max-delay 500us")
+      == CommandResult { stdout, stderr: warning }
+  })
+}
