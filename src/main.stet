@@ -37,10 +37,14 @@ fn Job.setups(self) -> List<Setup> {
 // A case's runs are all kept in memory, so none is started that's over the limit.
 claim before study.run(setup, _, run_count) { setup.node_count * run_count <= 30_000_000 }
 
-// So are a run's messages, so the same goes for them, whichever command starts it.
-claim before report_run(setup, _) { workload.is_within_limit(setup) }
-claim before study.run(setup, _, _) { workload.is_within_limit(setup) }
-claim before account.of_run(setup, _, _, _) { workload.is_within_limit(setup) }
+// No run starts that's over the limit on messages, or that could stall for long without a warning.
+spec fn may_start(setup: Setup) -> Bool {
+  workload.is_within_limit(setup) and (not workload.needs_warning(setup) or io.print_error called)
+}
+
+claim before report_run(setup, _) { may_start(setup) }
+claim before study.run(setup, _, _) { may_start(setup) }
+claim before account.of_run(setup, _, _, _) { may_start(setup) }
 claim never uses Simulation.new except [report_run, study.run, account.of_run]
 
 // `words` is the command line that `command` was read from.

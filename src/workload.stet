@@ -12,6 +12,11 @@ pub spec fn is_within_limit(setup: Setup) -> Bool {
   round_of(setup) * shorter.ceil_div(setup.poll_timeout.micros()) <= 10_000_000
 }
 
+pub spec fn needs_warning(setup: Setup) -> Bool {
+  shorter = min(setup.poll_timeout.micros(), 2 * setup.conditions.max_delay.micros())
+  round_of(setup) * setup.time_limit.micros().ceil_div(shorter) > 30_000_000
+}
+
 // It divides the limit, since the product may not fit in an Int.
 pub fn is_too_large(setup: Setup) -> Bool {
   claim result == not is_within_limit(setup)
