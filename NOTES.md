@@ -25,6 +25,8 @@
 13. Options whose round times overlap is over 10,000,000 are refused before any run starts, even if only
     a study's last case is too large. That limit refuses nothing smaller.
 14. A `--restart` is never dropped for a second one. Options with two are refused before any run starts.
+15. If any run's round times length is over 30,000,000, there's one warning before the first run starts.
+    There's none otherwise, and none with a refusal. It never changes the report or the exit status.
 
 ## Other rules
 - A poll ends as soon as a proposal has a quorum, so the rest of its answers are "too late". An answer
@@ -58,6 +60,7 @@
 - A run ends at the last honest decision. A decision exactly at the time limit counts.
 - A run has stalled if an honest node is still undecided at the time limit. It might have decided later.
 - A run's work has no limit. Only its round times overlap has one, which is checked after everything else.
+- The warning on stalls goes by each case alone, and not by `--runs` or the number of cases.
 - Every case of a study uses the same seeds. `--vary` overrides the plain option of the same name,
   which still has to be in its own range.
 - A finding's options are quoted for a shell where they need it, as in `--timeout '1m 30s'`.

@@ -158,12 +158,22 @@ fn main() -> u8 {
   claim if result != 0 { report never called }
   claim never uses Simulation.new except [report]
 
+  // There's one warning at most, and never with a refusal.
+  claim io.print_error.calls.size <= 1
+  claim if result != 0 { io.print_error never called }
+
   command = cli.read<Command>("snowball") catch e { return cli.report(e) }
   job = job_for(command, Env.args().map(arg => "{arg}")) catch e {
     return match e {
       Conflict(conflict) => cli.report(cli.invalid("snowball", conflict.message))
       cli.Error(bad_value) => cli.report(bad_value)
     }
+  }
+
+  if job.setups().any(workload.can_stall_long) {
+    io.print_error(
+      "warning: if a run stalls, it could take minutes or more. Lower --time-limit to shorten it."
+    )
   }
 
   Console.print(report(job).trim_end())

@@ -1198,3 +1198,63 @@ test "a run that could stall for minutes has a warning, and the same report" wit
       == CommandResult { stdout, stderr: warning }
   })
 }
+
+// The tiny network's round is 12, and its polls take 20ms, so 50,000s is just short enough.
+test "each command warns once if any of its runs could stall for long" with scenarios {
+  (command, is_warned) = each(
+    ("run --time-limit 50000s", false),
+    ("run --time-limit 50001s", true),
+    ("explain --time-limit 50000s", false),
+    ("explain --time-limit 50001s", true),
+    ("study --time-limit 50000s", false),
+    ("study --time-limit 50001s", true),
+    ("study --vary time-limit=1s,50001s", true),
+    ("study --vary time-limit=50001s,50002s,1s", true),
+    ("study --time-limit 50001s --vary time-limit=1s,50000s", false),
+  )
+  with_tool(() => {
+    printed = run_command("{command} {tiny}")
+    expect printed.exit_code == 0 and printed.stderr == if is_warned { warning } else { "" }
+  })
+}
+
+test "a refusal never has a warning" with scenarios {
+  command = each(
+    "run --timeout 1us",
+    "run --restart 1s --restart 2s",
+    "explain --every 1ms",
+    "explain --follow 300",
+    "study --runs 100001",
+    "study --seed {1 << 56}",
+    "study --vary liars=0,300",
+    "study --vary timeout=1ms,1us",
+  )
+  with_tool(() => {
+    refused = run_command("{command} --time-limit 1000h")
+    expect refused.exit_code == 2 and refused.stdout == ""
+    expect refused.stderr.lines().size == 1 and refused.stderr.starts_with("snowball: ")
+  })
+}
+
+test "a run that's just at the limit on messages goes ahead, with a warning" with scenarios {
+  options =
+    "--nodes 1000 --liars 990 --tactic stuff --sample 100 --quorum 100 --streak 1 " + "--start 0:1"
+  stdout = """
+    Seed 1: 10 honest nodes and 990 liars (stuff). Sample 100, quorum 100, streak 1.
+
+    AGREED: every honest node decided the same proposal.
+
+    proposal  started  decided
+    A               0        0
+    B              10       10
+
+    Decisions: first 0.109s, median 0.110s, 90% 0.133s, last 0.176s
+    Polls:     10 started, 1.0 per honest node
+    Messages:  101100 sent, 0 lost, 0 duplicated
+    Answers:   1000 counted, 41144 too late, 54044 repeated
+
+    """
+  with_tool(() => {
+    expect run_command("run {options}") == CommandResult { stdout, stderr: warning }
+  })
+}

@@ -17,7 +17,7 @@ pub spec fn needs_warning(setup: Setup) -> Bool {
   round_of(setup) * setup.time_limit.micros().ceil_div(shorter) > 30_000_000
 }
 
-// It divides the limit, since the product may not fit in an Int.
+// This and the next divide their limits, since the products may not fit in an Int.
 pub fn is_too_large(setup: Setup) -> Bool {
   claim result == not is_within_limit(setup)
 
@@ -25,6 +25,12 @@ pub fn is_too_large(setup: Setup) -> Bool {
   claim result or setup.honest_count() * setup.rules.sample_size <= 10_000_000
 
   overlap(setup) > 10_000_000 / round(setup)
+}
+
+pub fn can_stall_long(setup: Setup) -> Bool {
+  claim result == needs_warning(setup)
+
+  stall_length(setup) > 30_000_000 / round(setup)
 }
 
 // About how many messages are on their way when each node has one poll open.
@@ -37,4 +43,10 @@ fn round(setup: Setup) -> Int {
 // How many polls a node can time out while the first one's messages are still on their way.
 fn overlap(setup: Setup) -> Int {
   min(setup.conditions.max_delay, setup.time_limit).micros().ceil_div(setup.poll_timeout.micros())
+}
+
+// About how many polls a node has time for, if it never decides.
+fn stall_length(setup: Setup) -> Int {
+  longest_poll = min(setup.poll_timeout.micros(), 2 * setup.conditions.max_delay.micros())
+  setup.time_limit.micros().ceil_div(longest_poll)
 }

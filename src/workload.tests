@@ -27,10 +27,29 @@ test "only liars who stuff add to a round, by the quorum that's in use" {
   expect not is_refused("{crowd} --tactic {other} --quorum 100 --liars 999")
 }
 
+fn is_warned(line: Str) -> Bool { can_stall_long(options_from(line).setup()) }
+
+test is_warned {
+  ""                                        => false
+  "--nodes 10000"                           => false
+  "--nodes 10001"                           => true
+  "--nodes 10000 --time-limit 30000001us"   => true
+  "--timeout 6ms"                           => false
+  "--timeout 5999us"                        => true
+  "--min-delay 1us --max-delay 3ms"         => false
+  "--min-delay 1us --max-delay 2999us"      => true
+  "--timeout 1ms --time-limit 5s"           => false
+  "--nodes 5000 --tactic stuff --liars 357" => false
+  "--nodes 5000 --tactic stuff --liars 358" => true
+  "--nodes 5000 --tactic stubborn --liars 358" => false
+}
+
 const longest = "{(1 << 60) - 1}us"
 const largest = "--nodes 100000 --sample 99999 --quorum 99999 --liars 99999 --tactic stuff"
 
 test "the most extreme options are judged without overflow" {
   expect is_refused("{largest} --timeout 1us --max-delay {longest} --time-limit {longest}")
   expect not is_refused("--timeout {longest} --max-delay {longest} --time-limit {longest}")
+  expect is_warned("{largest} --timeout 1us --time-limit {longest}")
+  expect not is_warned("--timeout {longest} --max-delay {longest} --time-limit {longest}")
 }
