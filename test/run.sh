@@ -73,3 +73,23 @@ expect_line explained '^Node 98999 started with A'
 # The most nodes can restart. No answer arrives within 10ms, so each node's first poll is cut off.
 "$PROGRAM" explain $hasty --nodes 100000 --liars 1000 --restart 10ms > explained
 expect_line explained '^Polls in all: 99000 won, 0 split, 99000 short, 0 open$'
+
+# The largest round is accepted, and one more node is refused.
+"$PROGRAM" run --nodes 10000 --sample 1000 --time-limit 1ms > out
+expect_line out '^Messages:  10000000 sent'
+status=0
+"$PROGRAM" run --nodes 10001 --sample 1000 --time-limit 1ms 2> refusal || status=$?
+test "$status" = 2
+expect_line refusal '10,000,000.*--sample.*--timeout'
+
+# The warning is out while a long stall is still running. This one would take days.
+: > warned
+"$PROGRAM" run --loss 100 --time-limit 100000h > out 2> warned &
+stalled=$!
+for _ in $(seq 600); do
+  if test -s warned; then break; fi
+  sleep 0.1
+done
+kill "$stalled"
+expect_line warned '^warning: if a run stalls'
+test ! -s out
