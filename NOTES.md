@@ -1,10 +1,7 @@
 # Notes
 
 ## Open questions about the spec
-- Should `--restart` touch a node that has already decided? The ticket that added it restarts "the honest
-  nodes" and makes no exception, but SPEC.md says that a node never changes its decision, and one that
-  went back to its first proposal and polled again could. So rule 5 wins, and a restart leaves a decided
-  node as it is, as if it had saved its decision. Losing decisions would take a change to SPEC.md.
+None.
 
 ## Rules that must always hold
 1. A peer counts at most once in a poll, and only if it was asked.

@@ -163,6 +163,9 @@ option that's repeated takes its last value, except that each `--vary` adds to t
 | the run | `--seed 1`, `--time-limit 30s` of simulated time |
 | a power cut | `--restart 2s`. There's none by default |
 
+When the shares don't divide the honest nodes evenly, the rounding favors the last proposal. Of 150 honest
+nodes, `--start 1:1000` gives A none, but `--start 1000:1` gives B one.
+
 | Tactic | A liar who is polled |
 |-|-|
 | `silent` | never answers |

@@ -1053,6 +1053,46 @@ test "a restart doesn't hide a disagreement by undoing a decision" with scenario
   })
 }
 
+test "a node that decided before the restart keeps its decision and its rows" with scenarios {
+  options = "--liars 15 --streak 3 --seed 9 --restart 1s --every 1s --follow 169"
+  stdout = """
+    Seed 9: 285 honest nodes and 15 liars (flatter). Sample 20, quorum 14, streak 3.
+
+    DISAGREED: honest nodes decided different proposals.
+      decided A: 6
+      decided B: 0-5, 7-284
+
+    proposal  started  decided
+    A             142        1
+    B             143      284
+
+    Decisions: first 0.903s, median 2.996s, 90% 3.170s, last 3.370s
+    Polls:     5092 started, 17.9 per honest node
+    Messages:  203680 sent, 0 lost, 0 duplicated
+    Answers:   95964 counted, 5866 too late, 0 repeated
+
+    Over time:
+      time  prefer A  prefer B  decided A  decided B  won  split  short
+    1.000s       142       143          0          1  156   1353    224
+    2.000s       126       159          1          2  184   1265      0
+    3.000s        10       275          1        144  814    888      0
+    3.370s         1       284          1        284  208      0      0
+    Polls in all: 1362 won, 3506 split, 224 short, 0 open
+
+    Node 169 started with B, and decided B at 0.903s.
+    poll   ended   A   B  missing  from liars  result  streak  prefers  confidence
+       1  0.176s  10  10        0           2   split       0        B         0:0
+       2  0.359s   9  11        0           4   split       0        B         0:0
+       3  0.528s   6  14        0           0   won B       1        B         0:1
+       4  0.722s   6  14        0           2   won B       2        B         0:2
+       5  0.903s   6  14        0           3   won B       3        B         0:3
+
+    """
+  with_tool(() => {
+    expect run_command("explain {options}") == CommandResult { stdout }
+  })
+}
+
 test "a restart after the run's end changes nothing, however late it is" with scenarios {
   command = "{each("run", "study", "explain")} {tiny}"
   time = each("40001us", "1h", "{1 << 60}us")
