@@ -37,8 +37,10 @@ mistaken. So with `--start 1:1:0`, if 2 decide A, 7 B and 12 C, then 14 are mist
 
 `--nodes` can be 100,000 at most, in every command. In each case of a study, nodes times runs can be
 30,000,000 at most, which is 100,000 runs of 300 nodes. Anything larger is refused before any run
-starts. Split a longer study into several, with different values of `--seed`. A case at the limit takes
-about 2.5 GB, and keeps 240 MB of decision times until the study ends.
+starts. Split a longer study into several, with different values of `--seed`. A case at the limit
+typically takes about 2.5 GB, and keeps 240 MB of decision times until the study ends. Those aren't upper
+bounds. Each run has a cost of its own, so more runs of fewer nodes take more: 15,000,000 runs of two nodes
+take nearly 5 GB. Memory also grows with the number of cases, and with the messages of the runs under way.
 
 Those limits don't bound the time or the memory that a very large sample needs. Work grows with the
 number of messages, so a run of 100,000 nodes can take minutes. So can one that stalls with very short
@@ -118,8 +120,9 @@ was won before they came. `--follow` takes up to 1,000 honest nodes, as a verdic
 `--follow '0-2, 7'` or `--follow 0-2,7`. The default is the lowest id that decided each proposal, and the
 lowest that's undecided.
 
-`explain` simulates the run twice, so it takes twice as long as `run`. It also needs 250 to 500 bytes for
-each poll of a followed node, which adds up to gigabytes in a stall with millions of very short polls.
+`explain` simulates the run twice, so it takes twice as long as `run`. It also typically needs 250 to 500
+bytes for each poll of a followed node. That grows with the number of proposals, to about 800 bytes with 26,
+and it adds up to gigabytes in a stall with millions of very short polls.
 
 ## Restart the nodes
 
