@@ -1,7 +1,10 @@
 # Notes
 
 ## Open questions about the spec
-None.
+- Should the limit on memory count timers? Round times overlap only counts messages, and a poll's timer is
+  kept until it's due, even if the poll has ended. So `run --sample 1 --streak 1000000000 --timeout 1h
+  --min-delay 1us --max-delay 1us` is accepted, with the warning, and needs about 8 GB for each simulated
+  second. The owner asked for that one rule and no other new refusal, so README.md only describes this.
 
 ## Rules that must always hold
 1. A peer counts at most once in a poll, and only if it was asked.

@@ -42,9 +42,7 @@ typically takes about 2.5 GB, and keeps 240 MB of decision times until the study
 bounds. Each run has a cost of its own, so more runs of fewer nodes take more: 15,000,000 runs of two nodes
 take nearly 5 GB. Memory also grows with the number of cases, and with the messages of the runs under way.
 
-Those limits don't bound the time or the memory that a very large sample needs. Work grows with the
-number of messages, so a run of 100,000 nodes can take minutes. So can one that stalls with very short
-polls, as with `--timeout 1ms`. Lower `--time-limit` to match.
+Each case also has to keep to the limit under "Large and slow runs".
 
 ## Look at one run
 
@@ -153,6 +151,36 @@ A run has one power cut at most, so a second `--restart` is refused, even with t
 option that's repeated takes its last value, except that each `--vary` adds to the others.
 `--vary restart=` overrides a plain `--restart`.
 
+## Large and slow runs
+
+Two rules apply to `run`, `explain` and every case of a `study`. They use these numbers:
+
+| Number | Is | By default |
+|-|-|-|
+| round | `--nodes` times `--sample`. With `--tactic stuff`, add `--liars` times `--sample` times the quorum | 6,000 |
+| overlap | the shorter of `--max-delay` and `--time-limit`, divided by `--timeout`, rounded up | 1 |
+| length | `--time-limit` divided by the shorter of `--timeout` and twice `--max-delay`, rounded up | 150 |
+
+**Round times overlap can be 10,000,000 at most.** That's about how many messages could be on their way at
+once. Anything larger exits with 2 before any run starts, even if only a study's last case is too large.
+Lower `--sample` or `--nodes`, or raise `--timeout`.
+
+**If round times length is over 30,000,000, there's a warning,** as there is for `--nodes 10001` or
+`--timeout 1ms`. It's printed once, on standard error, before any run starts. The report and the exit
+status are the same as ever.
+
+    warning: if a run stalls, it could take minutes or more. Lower --time-limit to shorten it.
+
+Both rules are estimates, and neither is a promise about memory or time:
+- A run at the limit typically takes about 1 GB, and about twice that with `--duplication 100`.
+- A study has several runs in memory at once, one for each core. With four cores, a study at the limit
+  takes over 3 GB. The warning goes by one run too, and a default study is 100 of them.
+- `stuff` is dear with a large sample. Each lie is a quorum of messages, so doubling the sample nearly
+  quadruples them.
+- Neither rule counts timers, and each poll's timer is kept until it's due. So a stall with a very long
+  `--timeout` and very short delays can still run out of memory. With `--sample 1`, `--timeout 1h` and
+  delays of 1us, it takes about 8 GB for each simulated second. Lower `--timeout` or `--time-limit`.
+
 ## Options
 
 `tmp/main study --help` and `tmp/main explain --help` list them all, with their defaults.
@@ -241,10 +269,17 @@ Proved of the reports:
   other or with `--nodes`. The default quorum is two thirds of the sample, rounded up.
 - No case is run whose nodes times runs are over 30,000,000, and that check refuses no smaller one. A
   study that's refused has run none of its cases.
+- No run starts whose round times overlap is over 10,000,000, in any command, and that check finds no
+  smaller one too large. A command that's refused has started no run.
+- If a run's round times length is over 30,000,000, a warning is printed before it starts, and that check
+  picks out no other run. There's one warning at most, and none with a refusal.
 
 Only tested, of the reports:
 - A printed list of nodes or seeds, such as `0-2, 7`, has all of those that were found, and no others.
 - The tables' columns and numbers, and the decision times.
+- A second `--restart` is refused, and other options take their last value.
+- The words of the refusals and of the warning. Also that the refusal for too many messages, and the
+  warning, only come when their checks have found such a run.
 - The names and order of proposals, the quoting of options, and that `MISLED` lists no other proposal.
 
 Proved of an explanation:
