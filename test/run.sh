@@ -82,9 +82,9 @@ status=0
 test "$status" = 2
 expect_line refusal '10,000,000.*--sample.*--timeout'
 
-# The warning is out while a long stall is still running. This one would take days.
+# The warning is out while a long stall is still running. This one would take minutes.
 : > warned
-"$PROGRAM" run --loss 100 --time-limit 100000h > out 2> warned &
+"$PROGRAM" run --loss 100 --time-limit 100h > out 2> warned &
 stalled=$!
 for _ in $(seq 600); do
   if test -s warned; then break; fi
