@@ -3,13 +3,42 @@ import random
 import server/scenarios { CommandResult, run_command }
 import ./wording { id_ranges }
 
-fn with_tool(scene: fn()) { scenarios.run(main, autostart: false, scene) }
+with scenarios
+
+// Runs the real main on a simulated machine, with these arguments.
+fn snowball(arguments: Str) -> CommandResult {
+  var finished: CommandResult? = none
+  scenarios.run(main, autostart: false, () => { finished = run_command(arguments) })
+  finished else panic("the scene runs to its end")
+}
+
+// What a command prints. It has to succeed, with no warning.
+fn report_from(arguments: Str) -> Text {
+  finished = snowball(arguments)
+  expect finished.exit_code == 0 and finished.stderr == ""
+  finished.stdout
+}
+
+// This starts no run, so it's safe to try on options that would use up the machine.
+fn is_accepted(line: Str) -> Bool {
+  words = line.words().list()
+  command = cli.parse<Command>("snowball", words) catch e { panic("{e}") }
+  _ = job_for(command, words.map(word => "{word}")) catch _ { return false }
+  true
+}
+
+// The cells under one heading of a study's table, from top to bottom.
+fn column(report: Str, heading: Str) -> List<Text> {
+  table_lines = report.split_text("\n\n").list()[1].lines()
+  at = table_lines[0].words().list().find(heading) else panic("there's no such column")
+  table_lines[1..].map(line => "{line.words().list()[at]}")
+}
 
 // Four nodes each poll the other three, twice, and each poll takes 20ms.
 const tiny = "--nodes 4 --sample 3 --quorum 3 --streak 2 --start 0:1 --max-delay 10ms"
 
-test "run prints its report" with scenarios {
-  stdout = """
+test "run prints its report" {
+  expect report_from("run {tiny} --seed 7") == """
     Seed 7: 4 honest nodes and 0 liars. Sample 3, quorum 3, streak 2.
 
     AGREED: every honest node decided the same proposal.
@@ -24,30 +53,23 @@ test "run prints its report" with scenarios {
     Answers:   24 counted, 0 too late, 0 repeated
 
     """
-  with_tool(() => {
-    expect run_command("run {tiny} --seed 7") == CommandResult { stdout }
-  })
 }
 
-test "a stall is a finding, and not an error" with scenarios {
-  with_tool(() => {
-    stalled = run_command("run {tiny} --liars 1 --tactic silent --time-limit 1s")
-    expect stalled.exit_code == 0
-    expect stalled.stdout.contains("undecided: 0-2\n")
-      and stalled.stdout.contains("Decisions: none\n")
-  })
+test "a stall is a finding, and not an error" {
+  stalled = snowball("run {tiny} --liars 1 --tactic silent --time-limit 1s")
+  expect stalled.exit_code == 0
+  expect stalled.stdout.contains("undecided: 0-2\n")
+    and stalled.stdout.contains("Decisions: none\n")
 }
 
-test "options that conflict are refused" with scenarios {
-  with_tool(() => {
-    refused = run_command("run --quorum 10")
-    expect refused.exit_code == 2 and refused.stdout == ""
-    expect refused.stderr.contains("--quorum has to be more than half of --sample")
-  })
+test "options that conflict are refused" {
+  refused = snowball("run --quorum 10")
+  expect refused.exit_code == 2 and refused.stdout == ""
+  expect refused.stderr.contains("--quorum has to be more than half of --sample")
 }
 
-test "study prints its report" with scenarios {
-  stdout = """
+test "study prints its report" {
+  expect report_from("study {tiny} --seed 7 --runs 3") == """
     3 runs, from seed 7.
 
     agreed  stalled  disagreed  misled  undecided  mistaken   median      90%     last
@@ -60,64 +82,51 @@ test "study prints its report" with scenarios {
     Misled: none
 
     """
-  with_tool(() => {
-    expect run_command("study {tiny} --seed 7 --runs 3") == CommandResult { stdout }
-  })
 }
 
-test "a study only uses seeds that can be run again" with scenarios {
-  with_tool(() => {
-    expect run_command("study {tiny} --seed {1 << 56} --runs 1").exit_code == 0
-    expect run_command("study {tiny} --seed {1 << 56} --runs 2").exit_code == 2
-  })
+test "a study only uses seeds that can be run again" {
+  expect snowball("study {tiny} --seed {1 << 56} --runs 1").exit_code == 0
+  expect snowball("study {tiny} --seed {1 << 56} --runs 2").exit_code == 2
 }
 
-test "study compares the values of --vary, and refuses a bad one" with scenarios {
-  with_tool(() => {
-    compared = run_command("study {tiny} --runs 2 --time-limit 1s --vary loss=0,100")
-    expect compared.stdout.ends_with("Stalls:\n  --loss 100 --seed 1-2\n\nMisled: none\n")
-    expect run_command("study {tiny} --vary loss=0,101") == CommandResult {
-      exit_code: 2,
-      stderr: "snowball: --loss: has to be a percentage, from 0 to 100 (see --help)\n",
-    }
-  })
+test "study compares the values of --vary, and refuses a bad one" {
+  compared = snowball("study {tiny} --runs 2 --time-limit 1s --vary loss=0,100")
+  expect compared.stdout.ends_with("Stalls:\n  --loss 100 --seed 1-2\n\nMisled: none\n")
+  expect snowball("study {tiny} --vary loss=0,101") == CommandResult {
+    exit_code: 2,
+    stderr: "snowball: --loss: has to be a percentage, from 0 to 100 (see --help)\n",
+  }
 }
 
 // One honest node starts with each proposal, and decides the first answer that it hears.
 const fickle = "--nodes 4 --liars 2 --sample 1 --streak 1"
 
-test "a long study lists just the seeds that disagree when they're run alone" with scenarios {
-  with_tool(() => {
-    var expected = ""
-    for seed in 5..105 {
-      if run_command("run {fickle} --seed {seed}").stdout.contains("DISAGREED") {
-        expected.add("  --seed {seed}: 1 decided A, 1 decided B\n")
-      }
+test "a long study lists just the seeds that disagree when they're run alone" {
+  var expected = ""
+  for seed in 5..105 {
+    if report_from("run {fickle} --seed {seed}").contains("DISAGREED") {
+      expected.add("  --seed {seed}: 1 decided A, 1 decided B\n")
     }
+  }
 
-    count = expected.lines().size
-    expect 40 < count < 100
+  count = expected.lines().size
+  expect 40 < count < 100
 
-    printed = run_command("study {fickle} --seed 5 --runs 100").stdout
-    expect printed.ends_with("Disagreements:\n{expected}\nStalls: none\n")
-    expect printed.lines()[3].words().list()[..3].join(" ") == "{100 - count} 0 {count}"
-  })
+  printed = report_from("study {fickle} --seed 5 --runs 100")
+  expect printed.ends_with("Disagreements:\n{expected}\nStalls: none\n")
+  expect printed.lines()[3].words().list()[..3].join(" ") == "{100 - count} 0 {count}"
 }
 
-test "the help gives the defaults, and a mistyped option is refused" with scenarios {
-  with_tool(() => {
-    expect run_command("study --help").stdout.contains("(1:1 by default)")
-    expect run_command("run --runs 5").exit_code == 2
-  })
+test "the help gives the defaults, and a mistyped option is refused" {
+  expect report_from("study --help").contains("(1:1 by default)")
+  expect snowball("run --runs 5").exit_code == 2
 }
 
 // Everyone decides after two round trips, which here take 40us.
-test "a fast network's decision times aren't rounded away" with scenarios {
+test "a fast network's decision times aren't rounded away" {
   fast = "--nodes 4 --sample 3 --streak 2 --start 0:1 --min-delay 10us --max-delay 10us"
-  with_tool(() => {
-    expect run_command("run {fast}").stdout.contains("first 0.000040s, median 0.000040s")
-    expect run_command("study {fast} --runs 1").stdout.contains("0.000040s  0.000040s  0.000040s")
-  })
+  expect report_from("run {fast}").contains("first 0.000040s, median 0.000040s")
+  expect report_from("study {fast} --runs 1").contains("0.000040s  0.000040s  0.000040s")
 }
 
 // The words of a report that are times, in microseconds.
@@ -130,38 +139,26 @@ fn times_in(report: Str) -> List<F64> {
 type Digits = Int where 1 <= it <= 999
 
 // The nodes already agree and every delay is the same, so each decides after one round trip.
-test "every time that's printed is within 0.5% of the truth, at any speed" (digits: Digits)
-    with scenarios {
+test "every time that's printed is within 0.5% of the truth, at any speed" (digits: Digits) {
   delay = digits * each(1, 7, 101, 10_007, 1_000_003)
   options = "--nodes 2 --sample 1 --streak 1 --start 1:0 --timeout 1h --time-limit 1h "
     + "--min-delay {delay}us --max-delay {delay}us"
-  with_tool(() => {
-    times = times_in(run_command("run {options}").stdout)
-      + times_in(run_command("study {options} --runs 2").stdout)
-    truth = F64(2 * delay)
-    expect times.size == 4 + 3
-    for time in times { expect (time - truth).abs() <= 0.005 * truth }
-  })
-}
-
-// The cells under one heading of a study's table, from top to bottom.
-fn column(report: Str, heading: Str) -> List<Text> {
-  table_lines = report.split_text("\n\n").list()[1].lines()
-  at = table_lines[0].words().list().find(heading) else panic("there's no such column")
-  table_lines[1..].map(line => "{line.words().list()[at]}")
+  times = times_in(snowball("run {options}").stdout)
+    + times_in(snowball("study {options} --runs 2").stdout)
+  truth = F64(2 * delay)
+  expect times.size == 4 + 3
+  for time in times { expect (time - truth).abs() <= 0.005 * truth }
 }
 
 // Every honest node starts with A, and only liars bring in B.
 const besieged = "--start 1:0 --tactic stubborn --sample 5 --quorum 3 --streak 3"
 
-test "the nodes that liars win over are mistaken, and not those that held out" with scenarios {
-  with_tool(() => {
-    printed = run_command("study {besieged} --runs 2 --vary liars=0,100,135").stdout
-    expect column(printed, "mistaken") == ["0.00%", "74.00%", "97.88%"]
+test "the nodes that liars win over are mistaken, and not those that held out" {
+  printed = report_from("study {besieged} --runs 2 --vary liars=0,100,135")
+  expect column(printed, "mistaken") == ["0.00%", "74.00%", "97.88%"]
 
-    all_won_over = run_command("study --start 1:0 --liars 150 --tactic stubborn --runs 1").stdout
-    expect column(all_won_over, "mistaken") == ["100.00%"]
-  })
+  all_won_over = report_from("study --start 1:0 --liars 150 --tactic stubborn --runs 1")
+  expect column(all_won_over, "mistaken") == ["100.00%"]
 }
 
 // A small network, in which a share is often zero or rounds down to no node, and runs often stall.
@@ -184,28 +181,25 @@ fn tallies(report: Str) -> List<Tally> {
   })
 }
 
-test "a study's mistaken share is what the tables of its runs add up to" (seed: u32)
-    with scenarios {
+test "a study's mistaken share is what the tables of its runs add up to" (seed: u32) {
   options = drawn_options(seed)
-  with_tool(() => {
-    var honest = 0, mistaken = 0
-    for run_seed in 1..=3 {
-      rows = tallies(run_command("run {options} --seed {run_seed}").stdout)
-      right = rows.filter(row => row.started > 0).map(row => row.decided).max() else 0
-      honest += rows.sum(row => row.started)
-      mistaken += rows.sum(row => row.decided) - right
-    }
+  var honest = 0, mistaken = 0
+  for run_seed in 1..=3 {
+    rows = tallies(report_from("run {options} --seed {run_seed}"))
+    right = rows.filter(row => row.started > 0).map(row => row.decided).max() else 0
+    honest += rows.sum(row => row.started)
+    mistaken += rows.sum(row => row.decided) - right
+  }
 
-    expect column(run_command("study {options} --runs 3").stdout, "mistaken")
-      == ["{(100.0 * F64(mistaken) / F64(honest)).to_fixed(2)}%"]
-  })
+  expect column(report_from("study {options} --runs 3"), "mistaken")
+    == ["{(100.0 * F64(mistaken) / F64(honest)).to_fixed(2)}%"]
 }
 
 // A's share rounds down to no node.
-test "a run can agree and be misled" with scenarios {
+test "a run can agree and be misled" {
   options = "--nodes 12 --liars 7 --sample 11 --quorum 7 --tactic balance --start 1:999 "
     + "--streak 1 --min-delay 10ms --max-delay 10ms"
-  stdout = """
+  expect report_from("run {options}") == """
     Seed 1: 5 honest nodes and 7 liars (balance). Sample 11, quorum 7, streak 1.
 
     AGREED: every honest node decided the same proposal.
@@ -222,15 +216,12 @@ test "a run can agree and be misled" with scenarios {
     Answers:   55 counted, 0 too late, 0 repeated
 
     """
-  with_tool(() => {
-    expect run_command("run {options}") == CommandResult { stdout }
-  })
 }
 
-test "a misled run's verdict ends with the liars' proposals, in order" with scenarios {
+test "a misled run's verdict ends with the liars' proposals, in order" {
   options = "--nodes 20 --liars 12 --sample 3 --quorum 2 --tactic random --start 1:0:0 "
     + "--streak 2 --time-limit 400ms --seed 16"
-  stdout = """
+  expect report_from("run {options}") == """
     Seed 16: 8 honest nodes and 12 liars (random). Sample 3, quorum 2, streak 2.
 
     DISAGREED: honest nodes decided different proposals.
@@ -255,14 +246,11 @@ test "a misled run's verdict ends with the liars' proposals, in order" with scen
     Answers:   51 counted, 6 too late, 0 repeated
 
     """
-  with_tool(() => {
-    expect run_command("run {options}") == CommandResult { stdout }
-  })
 }
 
-test "a study counts and lists its misled runs" with scenarios {
+test "a study counts and lists its misled runs" {
   options = "{besieged} --runs 2 --vary liars=0,100,135"
-  stdout = """
+  expect report_from("study {options}") == """
     2 runs of each case, from seed 1.
 
     liars  agreed  stalled  disagreed  misled  undecided  mistaken  median     90%    last
@@ -283,14 +271,11 @@ test "a study counts and lists its misled runs" with scenarios {
       --liars 135 --seed 1-2
 
     """
-  with_tool(() => {
-    expect run_command("study {options}") == CommandResult { stdout }
-  })
 }
 
-test "liars who win everyone over only mislead if no honest node started with them" with scenarios {
+test "liars who win everyone over only mislead if no honest node started with them" {
   options = "--liars 150 --tactic stubborn --runs 3 --vary start=1:0,99:1"
-  stdout = """
+  expect report_from("study {options}") == """
     3 runs of each case, from seed 1.
 
     start  agreed  stalled  disagreed  misled  undecided  mistaken  median     90%    last
@@ -305,15 +290,12 @@ test "liars who win everyone over only mislead if no honest node started with th
       --start 1:0 --seed 1-3
 
     """
-  with_tool(() => {
-    expect run_command("study {options}") == CommandResult { stdout }
-  })
 }
 
-test "the largest camp is mistaken if only liars brought in its proposal" with scenarios {
+test "the largest camp is mistaken if only liars brought in its proposal" {
   options = "--nodes 30 --liars 9 --sample 3 --quorum 2 --streak 2 --tactic stubborn --runs 3 "
     + "--vary start=1:1:0,1:1:1"
-  stdout = """
+  expect report_from("study {options}") == """
     3 runs of each case, from seed 1.
 
     start  agreed  stalled  disagreed  misled  undecided  mistaken  median     90%    last
@@ -332,15 +314,12 @@ test "the largest camp is mistaken if only liars brought in its proposal" with s
       --start 1:1:0 --seed 1-3
 
     """
-  with_tool(() => {
-    expect run_command("study {options}") == CommandResult { stdout }
-  })
 }
 
-test "a study that could have been misled says that it wasn't" with scenarios {
+test "a study that could have been misled says that it wasn't" {
   options = "--nodes 30 --sample 5 --start 1:0 --tactic silent --time-limit 2s --runs 2 "
     + "--vary liars=0,20"
-  stdout = """
+  expect report_from("study {options}") == """
     2 runs of each case, from seed 1.
 
     liars  agreed  stalled  disagreed  misled  undecided  mistaken  median     90%    last
@@ -355,66 +334,52 @@ test "a study that could have been misled says that it wasn't" with scenarios {
     Misled: none
 
     """
-  with_tool(() => {
-    expect run_command("study {options}") == CommandResult { stdout }
-  })
 }
 
 // With 4 nodes, A's share of 1:4 rounds down to none.
-test "one case with a proposal that nobody starts with is enough for the column" with scenarios {
+test "one case with a proposal that nobody starts with is enough for the column" {
   (nodes, is_shown) = each(("5,6", false), ("4,5", true), ("5,4", true))
-  with_tool(() => {
-    printed = run_command("study --sample 3 --start 1:4 --runs 1 --vary nodes={nodes}").stdout
-    expect printed.contains("  misled  ") == is_shown
-    expect printed.ends_with("\nMisled: none\n") == is_shown
-  })
+  printed = report_from("study --sample 3 --start 1:4 --runs 1 --vary nodes={nodes}")
+  expect printed.contains("  misled  ") == is_shown
+  expect printed.ends_with("\nMisled: none\n") == is_shown
 }
 
-test "run and study report just the runs that the tables show were misled" (seed: u32)
-    with scenarios {
+test "run and study report just the runs that the tables show were misled" (seed: u32) {
   options = drawn_options(seed)
-  with_tool(() => {
-    var misled_seeds = List<Int>(), has_unstarted = false
-    for run_seed in 1..=3 {
-      report = run_command("run {options} --seed {run_seed}").stdout
-      unstarted = tallies(report).filter(row => row.started == 0)
-      has_unstarted = not unstarted.is_empty()
-      expected = unstarted.filter(row => row.decided > 0).map(row => "  decided {row.proposal}")
-      if not expected.is_empty() { misled_seeds.push(run_seed) }
+  var misled_seeds = List<Int>(), has_unstarted = false
+  for run_seed in 1..=3 {
+    report = report_from("run {options} --seed {run_seed}")
+    unstarted = tallies(report).filter(row => row.started == 0)
+    has_unstarted = not unstarted.is_empty()
+    expected = unstarted.filter(row => row.decided > 0).map(row => "  decided {row.proposal}")
+    if not expected.is_empty() { misled_seeds.push(run_seed) }
 
-      finding = report.split_text("\n\n").list()[1].cut_text("MISLED").1
-      expect (finding is none) == expected.is_empty()
-      if finding is some(text) {
-        expect text.lines()[1..].map(line => "{line.cut(':').0}") == expected
-      }
+    finding = report.split_text("\n\n").list()[1].cut_text("MISLED").1
+    expect (finding is none) == expected.is_empty()
+    if finding is some(text) {
+      expect text.lines()[1..].map(line => "{line.cut(':').0}") == expected
     }
+  }
 
-    printed = run_command("study {options} --runs 3").stdout
-    if has_unstarted {
-      listed = if misled_seeds.is_empty() {
-        " none"
-      } else {
-        "\n  --seed {id_ranges(misled_seeds)}"
-      }
+  printed = report_from("study {options} --runs 3")
+  if has_unstarted {
+    listed = if misled_seeds.is_empty() { " none" } else { "\n  --seed {id_ranges(misled_seeds)}" }
 
-      expect printed.ends_with("\n\nMisled:{listed}\n")
-      expect column(printed, "misled") == ["{misled_seeds.size}"]
-    } else {
-      expect not printed.lower_ascii().contains("misled")
-    }
-  })
+    expect printed.ends_with("\n\nMisled:{listed}\n")
+    expect column(printed, "misled") == ["{misled_seeds.size}"]
+  } else {
+    expect not printed.lower_ascii().contains("misled")
+  }
 }
 
-test "a run or a study that's too large for memory is refused" with scenarios {
+test "a run or a study that's too large for memory is refused" {
   (command, option) =
     each(("study --runs 99999999999", "--runs"), ("run --nodes 99999999999", "--nodes"))
-  with_tool(() => {
-    refused = run_command(command)
-    expect refused.exit_code == 2 and refused.stdout == "" and refused.stderr.contains(option)
-  })
+  refused = snowball(command)
+  expect refused.exit_code == 2 and refused.stdout == "" and refused.stderr.contains(option)
 }
 
-test "too many nodes are refused by both commands, even when they're varied" with scenarios {
+test "too many nodes are refused by both commands, even when they're varied" {
   command = each(
     "run --nodes 100001",
     "study --nodes 100001 --runs 1",
@@ -422,12 +387,10 @@ test "too many nodes are refused by both commands, even when they're varied" wit
     "run --nodes {Int.max_value()}",
   )
   stderr = "snowball: --nodes must be 1 to 100000 (see --help)\n"
-  with_tool(() => {
-    expect run_command(command) == CommandResult { exit_code: 2, stderr }
-  })
+  expect snowball(command) == CommandResult { exit_code: 2, stderr }
 }
 
-test "a study is refused if any of its cases is too large" with scenarios {
+test "a study is refused if any of its cases is too large" {
   options = each(
     "--runs 100001",
     "--runs 10000 --vary nodes=50,3001",
@@ -437,24 +400,19 @@ test "a study is refused if any of its cases is too large" with scenarios {
   )
   stderr = "snowball: a case's --nodes times --runs can be 30,000,000 at most, "
     + "so split the study by --seed (see --help)\n"
-  with_tool(() => {
-    expect run_command("study {options}") == CommandResult { exit_code: 2, stderr }
-  })
+  expect snowball("study {options}") == CommandResult { exit_code: 2, stderr }
 }
 
-test "a study's size goes by the nodes of its cases, and not by a --nodes that they override"
-    with scenarios {
-  with_tool(() => {
-    printed = run_command("study --nodes 100000 --sample 1 --streak 1 --runs 301 --vary nodes=2")
-    expect printed.stdout.starts_with("301 runs, from seed 1.\n")
-  })
+test "a study's size goes by the nodes of its cases, and not by a --nodes that they override" {
+  printed = snowball("study --nodes 100000 --sample 1 --streak 1 --runs 301 --vary nodes=2")
+  expect printed.stdout.starts_with("301 runs, from seed 1.\n")
 }
 
-test "a row of an explanation includes what happens at exactly its time" with scenarios {
+test "a row of an explanation includes what happens at exactly its time" {
   options = "--nodes 5 --liars 1 --tactic silent --start 3:1 --sample 4 --quorum 3 --streak 2 "
     + "--min-delay 10ms --max-delay 10ms --timeout 30ms --time-limit 60ms --seed 1 "
     + "--every 20ms"
-  stdout = """
+  expect report_from("explain {options}") == """
     Seed 1: 4 honest nodes and 1 liar (silent). Sample 4, quorum 3, streak 2.
 
     STALLED: not every honest node decided within the time limit.
@@ -489,14 +447,11 @@ test "a row of an explanation includes what happens at exactly its time" with sc
        2  0.0400s  3  0        1           0   won A       2        A         2:0
 
     """
-  with_tool(() => {
-    expect run_command("explain {options}") == CommandResult { stdout }
-  })
 }
 
-test "explain shows how a node came to disagree" with scenarios {
+test "explain shows how a node came to disagree" {
   options = "--liars 15 --streak 3 --seed 9"
-  stdout = """
+  expect report_from("explain {options}") == """
     Seed 9: 285 honest nodes and 15 liars (flatter). Sample 20, quorum 14, streak 3.
 
     DISAGREED: honest nodes decided different proposals.
@@ -557,15 +512,12 @@ test "explain shows how a node came to disagree" with scenarios {
        5  0.903s   6  14        0           3   won B       3        B         0:3
 
     """
-  with_tool(() => {
-    expect run_command("explain {options}") == CommandResult { stdout }
-  })
 }
 
-test "explain follows the first node of each camp, and the first that's undecided" with scenarios {
+test "explain follows the first node of each camp, and the first that's undecided" {
   options = "--nodes 20 --liars 12 --tactic random --start 1:0:0 --sample 3 --quorum 2 "
     + "--streak 2 --time-limit 400ms --seed 16"
-  stdout = """
+  expect report_from("explain {options}") == """
     Seed 16: 8 honest nodes and 12 liars (random). Sample 3, quorum 2, streak 2.
 
     DISAGREED: honest nodes decided different proposals.
@@ -636,12 +588,9 @@ test "explain follows the first node of each camp, and the first that's undecide
        2  0.171s  2  0  0        1           0   won A       2        A       2:0:0
 
     """
-  with_tool(() => {
-    expect run_command("explain {options}") == CommandResult { stdout }
-  })
 }
 
-test "a step that's too short is refused" with scenarios {
+test "a step that's too short is refused" {
   (options, reason) = each(
     ("--every 999us --time-limit 1s", ": has to be at least 1ms"),
     ("--every 0s --time-limit 1s", ": has to be at least 1ms"),
@@ -649,37 +598,31 @@ test "a step that's too short is refused" with scenarios {
     ("--every 3ms --time-limit 30000001us", " can't be less than a ten-thousandth of --time-limit"),
   )
   stderr = "snowball: --every{reason} (see --help)\n"
-  with_tool(() => {
-    expect run_command("explain {options}") == CommandResult { exit_code: 2, stderr }
-  })
+  expect snowball("explain {options}") == CommandResult { exit_code: 2, stderr }
 }
 
 // The run ends at 40ms. The default step goes by that, and not by the time limit.
-test "the shortest and the longest steps are accepted" with scenarios {
+test "the shortest and the longest steps are accepted" {
   (options, row_count) = each(
     ("--every 3ms", 14),
     ("--every 1ms --time-limit 10s", 40),
     ("--every {1 << 60}us", 1),
     ("--time-limit 1000h", 20),
   )
-  with_tool(() => {
-    printed = run_command("explain {tiny} {options}").stdout
-    expect printed.lines().count(line => line.trim().starts_with("0.0")) == row_count
-  })
+  printed = snowball("explain {tiny} {options}").stdout
+  expect printed.lines().count(line => line.trim().starts_with("0.0")) == row_count
 }
 
-test "explain refuses what run does, in the same words" with scenarios {
+test "explain refuses what run does, in the same words" {
   options = each("--quorum 10", "--nodes 100001", "--liars 300", "--runs 5", "--timeout 0s")
-  with_tool(() => {
-    refused = run_command("explain {options}")
-    expect refused.exit_code == 2 and refused == run_command("run {options}")
-  })
+  refused = snowball("explain {options}")
+  expect refused.exit_code == 2 and refused == snowball("run {options}")
 }
 
-test "followed nodes are shown once each, lowest first, with their open polls" with scenarios {
+test "followed nodes are shown once each, lowest first, with their open polls" {
   options = "--nodes 12 --sample 5 --loss 15 --time-limit 1100ms --seed 1 --every 500ms "
     + "--follow '3, 0-1,1'"
-  stdout = """
+  expect report_from("explain {options}") == """
     Seed 1: 12 honest nodes and 0 liars. Sample 5, quorum 4, streak 10.
 
     STALLED: not every honest node decided within the time limit.
@@ -730,15 +673,12 @@ test "followed nodes are shown once each, lowest first, with their open polls" w
        6       -  2  0        3           0    open       0        A         1:0
 
     """
-  with_tool(() => {
-    expect run_command("explain {options}") == CommandResult { stdout }
-  })
 }
 
-test "an explanation counts a liar's copies as one vote" with scenarios {
+test "an explanation counts a liar's copies as one vote" {
   options = "--nodes 12 --liars 5 --tactic stuff --start 1:0 --sample 5 --quorum 3 --streak 2 "
     + "--duplication 50 --seed 2 --every 250ms --follow 6"
-  stdout = """
+  expect report_from("explain {options}") == """
     Seed 2: 7 honest nodes and 5 liars (stuff). Sample 5, quorum 3, streak 2.
 
     AGREED: every honest node decided the same proposal.
@@ -767,15 +707,12 @@ test "an explanation counts a liar's copies as one vote" with scenarios {
        3   0.210s  0  3        2           2   won B       2        B         1:2
 
     """
-  with_tool(() => {
-    expect run_command("explain {options}") == CommandResult { stdout }
-  })
 }
 
-test "a node may decide a proposal in which it has less confidence" with scenarios {
+test "a node may decide a proposal in which it has less confidence" {
   options = "--nodes 10 --liars 3 --tactic random --sample 3 --quorum 2 --streak 2 --loss 10 "
     + "--seed 126 --every 1m --follow 5"
-  stdout = """
+  expect report_from("explain {options}") == """
     Seed 126: 7 honest nodes and 3 liars (random). Sample 3, quorum 2, streak 2.
 
     DISAGREED: honest nodes decided different proposals.
@@ -807,12 +744,9 @@ test "a node may decide a proposal in which it has less confidence" with scenari
        7  1.140s  0  2        1           0   won B       2        B         3:2
 
     """
-  with_tool(() => {
-    expect run_command("explain {options}") == CommandResult { stdout }
-  })
 }
 
-test "a list that can't be followed is refused" with scenarios {
+test "a list that can't be followed is refused" {
   (options, reason) = each(
     ("--liars 15 --follow 280-285", " names a liar"),
     ("--follow 0,300", " names a node that doesn't exist"),
@@ -822,35 +756,28 @@ test "a list that can't be followed is refused" with scenarios {
     ("--follow ''", " has to be ids of nodes"),
     ("--follow 1,,2", " has to be ids of nodes"),
   )
-  with_tool(() => {
-    refused = run_command("explain {options}")
-    expect refused.exit_code == 2 and refused.stdout == ""
-    expect refused.stderr.starts_with("snowball: --follow{reason}")
-  })
+  refused = snowball("explain {options}")
+  expect refused.exit_code == 2 and refused.stdout == ""
+  expect refused.stderr.starts_with("snowball: --follow{reason}")
 }
 
-test "1,000 different nodes can be followed, up to the last honest one" with scenarios {
+test "1,000 different nodes can be followed, up to the last honest one" {
   options = "--nodes 1002 --liars 1 --sample 1 --streak 1 --follow 400-1000,1-600,1000"
-  with_tool(() => {
-    headings =
-      run_command("explain {options}").stdout.lines().filter(line => line.starts_with("Node"))
-    expect headings.map(line => line.words().get(1)?.to_int() else 0)
-      == List.filled_by(1000, at => at + 1)
-  })
+  headings = report_from("explain {options}").lines().filter(line => line.starts_with("Node"))
+  expect headings.map(line => line.words().get(1)?.to_int() else 0)
+    == List.filled_by(1000, at => at + 1)
 }
 
-test "run and study don't take explain's options" with scenarios {
+test "run and study don't take explain's options" {
   command = "{each("run", "study")} {each("--every 1s", "--follow 0")}"
-  with_tool(() => {
-    refused = run_command(command)
-    expect refused.exit_code == 2 and refused.stderr.contains("unknown option")
-  })
+  refused = snowball(command)
+  expect refused.exit_code == 2 and refused.stderr.contains("unknown option")
 }
 
-test "a restart cuts off each node's poll, and its row shows the node as it's left" with scenarios {
+test "a restart cuts off each node's poll, and its row shows the node as it's left" {
   options = "--nodes 5 --start 3:2 --sample 4 --quorum 3 --streak 3 --min-delay 10ms "
     + "--max-delay 10ms --restart 50ms --every 25ms --follow 0,4"
-  stdout = """
+  expect report_from("explain {options}") == """
     Seed 1: 5 honest nodes and 0 liars. Sample 4, quorum 3, streak 3.
 
     AGREED: every honest node decided the same proposal.
@@ -894,15 +821,12 @@ test "a restart cuts off each node's poll, and its row shows the node as it's le
        6   0.110s  3  0        1           0   won A       3        A         3:0
 
     """
-  with_tool(() => {
-    expect run_command("explain {options}") == CommandResult { stdout }
-  })
 }
 
-test "a restart comes before the answers that are due at the same time" with scenarios {
+test "a restart comes before the answers that are due at the same time" {
   options = "--nodes 5 --start 3:2 --sample 4 --quorum 3 --streak 3 --min-delay 10ms "
     + "--max-delay 10ms --restart 60ms"
-  stdout = """
+  expect report_from("run {options}") == """
     Seed 1: 5 honest nodes and 0 liars. Sample 4, quorum 3, streak 3.
 
     AGREED: every honest node decided the same proposal.
@@ -917,16 +841,13 @@ test "a restart comes before the answers that are due at the same time" with sce
     Answers:   90 counted, 41 too late, 0 repeated
 
     """
-  with_tool(() => {
-    expect run_command("run {options}") == CommandResult { stdout }
-  })
 }
 
-test "a restart at the time limit still happens, and its polls are short or split" with scenarios {
+test "a restart at the time limit still happens, and its polls are short or split" {
   options = "--nodes 5 --liars 1 --tactic silent --start 3:1 --sample 4 --quorum 4 "
     + "--min-delay 10ms --max-delay 10ms --timeout 30ms --time-limit 55ms --restart 55ms "
     + "--every 30ms --follow 0,3"
-  stdout = """
+  expect report_from("explain {options}") == """
     Seed 1: 4 honest nodes and 1 liar (silent). Sample 4, quorum 4, streak 10.
 
     STALLED: not every honest node decided within the time limit.
@@ -961,14 +882,11 @@ test "a restart at the time limit still happens, and its polls are short or spli
        3        -  0  0        4           0    open       0        B         0:0
 
     """
-  with_tool(() => {
-    expect run_command("explain {options}") == CommandResult { stdout }
-  })
 }
 
-test "a restart can stop one disagreement and lead to another" with scenarios {
+test "a restart can stop one disagreement and lead to another" {
   options = "--liars 15 --streak 3 --seed 9 --restart 900ms --every 900ms --follow 169"
-  stdout = """
+  expect report_from("explain {options}") == """
     Seed 9: 285 honest nodes and 15 liars (flatter). Sample 20, quorum 14, streak 3.
 
     DISAGREED: honest nodes decided different proposals.
@@ -1017,14 +935,11 @@ test "a restart can stop one disagreement and lead to another" with scenarios {
       20  3.409s  14   1        5           0   won A       3        A         3:1
 
     """
-  with_tool(() => {
-    expect run_command("explain {options}") == CommandResult { stdout }
-  })
 }
 
-test "study compares restart times, even one after the run's end" with scenarios {
+test "study compares restart times, even one after the run's end" {
   options = "--nodes 40 --liars 6 --sample 8 --streak 4 --runs 5 --vary restart=200ms,400ms,1m"
-  stdout = """
+  expect report_from("study {options}") == """
     5 runs of each case, from seed 1.
 
     restart  agreed  stalled  disagreed  undecided  mistaken  median     90%    last
@@ -1038,24 +953,19 @@ test "study compares restart times, even one after the run's end" with scenarios
     Stalls: none
 
     """
-  with_tool(() => {
-    expect run_command("study {options}") == CommandResult { stdout }
-  })
 }
 
 // Node 169 decides B at 0.903s, before any other node has decided.
-test "a restart doesn't hide a disagreement by undoing a decision" with scenarios {
-  with_tool(() => {
-    command = "explain --liars 15 --streak 3 --seed 9 --follow 169"
-    (report, polls) = run_command("{command} --restart 1s").stdout.cut_text("Node 169")
-    expect report.contains("DISAGREED")
-    expect polls is not none and polls == run_command(command).stdout.cut_text("Node 169").1
-  })
+test "a restart doesn't hide a disagreement by undoing a decision" {
+  command = "explain --liars 15 --streak 3 --seed 9 --follow 169"
+  (report, polls) = report_from("{command} --restart 1s").cut_text("Node 169")
+  expect report.contains("DISAGREED")
+  expect polls is not none and polls == report_from(command).cut_text("Node 169").1
 }
 
-test "a node that decided before the restart keeps its decision and its rows" with scenarios {
+test "a node that decided before the restart keeps its decision and its rows" {
   options = "--liars 15 --streak 3 --seed 9 --restart 1s --every 1s --follow 169"
-  stdout = """
+  expect report_from("explain {options}") == """
     Seed 9: 285 honest nodes and 15 liars (flatter). Sample 20, quorum 14, streak 3.
 
     DISAGREED: honest nodes decided different proposals.
@@ -1088,43 +998,26 @@ test "a node that decided before the restart keeps its decision and its rows" wi
        5  0.903s   6  14        0           3   won B       3        B         0:3
 
     """
-  with_tool(() => {
-    expect run_command("explain {options}") == CommandResult { stdout }
-  })
 }
 
-test "a restart after the run's end changes nothing, however late it is" with scenarios {
+test "a restart after the run's end changes nothing, however late it is" {
   command = "{each("run", "study", "explain")} {tiny}"
   time = each("40001us", "1h", "{1 << 60}us")
-  with_tool(() => {
-    late = run_command("{command} --restart {time}")
-    expect late.exit_code == 0 and late == run_command(command)
-  })
+  late = snowball("{command} --restart {time}")
+  expect late.exit_code == 0 and late == snowball(command)
 }
 
-test "a restart time that's zero or malformed is refused by name" with scenarios {
+test "a restart time that's zero or malformed is refused by name" {
   start =
     each("run --restart ", "study --restart ", "explain --restart ", "study --vary restart=1s,")
   time = each("0s", "-1s", "5", "soon")
-  with_tool(() => {
-    refused = run_command("{start}{time}")
-    expect refused.exit_code == 2 and refused.stdout == "" and refused.stderr.contains("--restart")
-  })
+  refused = snowball("{start}{time}")
+  expect refused.exit_code == 2 and refused.stdout == "" and refused.stderr.contains("--restart")
 }
 
-test "each command's help has --restart" with scenarios {
+test "each command's help has --restart" {
   command = each("run", "study", "explain")
-  with_tool(() => {
-    expect run_command("{command} --help").stdout.contains("--restart TIME")
-  })
-}
-
-// This starts no run, so it's safe to try on options that would use up the machine.
-fn is_accepted(line: Str) -> Bool {
-  words = line.words().list()
-  command = cli.parse<Command>("snowball", words) catch e { panic("{e}") }
-  _ = job_for(command, words.map(word => "{word}")) catch _ { return false }
-  true
+  expect report_from("{command} --help").contains("--restart TIME")
 }
 
 test "options that would run out of memory aren't accepted" {
@@ -1137,7 +1030,7 @@ test "options that would run out of memory aren't accepted" {
   expect not is_accepted("{command} {options}")
 }
 
-test "a run that's too large is refused, with the limit and what to change" with scenarios {
+test "a run that's too large is refused, with the limit and what to change" {
   command = each(
     "run --nodes 20000 --sample 19999 --time-limit 1ms",
     "explain --timeout 1us",
@@ -1146,20 +1039,16 @@ test "a run that's too large is refused, with the limit and what to change" with
   )
   stderr = "snowball: a run could have over 10,000,000 messages on their way at once, "
     + "so lower --sample or --nodes, or raise --timeout (see --help)\n"
-  with_tool(() => {
-    expect run_command(command) == CommandResult { exit_code: 2, stderr }
-  })
+  expect snowball(command) == CommandResult { exit_code: 2, stderr }
 }
 
 test "the limit on messages goes by a study's cases, and not by an option that they override" {
   expect is_accepted("study --timeout 1us --vary timeout=250ms,1s")
 }
 
-test "a second restart is refused, and isn't dropped" with scenarios {
-  with_tool(() => {
-    refused = run_command("run --restart 1s --restart=2s")
-    expect refused.exit_code == 2 and refused.stdout == "" and refused.stderr.contains("--restart")
-  })
+test "a second restart is refused, and isn't dropped" {
+  refused = snowball("run --restart 1s --restart=2s")
+  expect refused.exit_code == 2 and refused.stdout == "" and refused.stderr.contains("--restart")
 }
 
 // In the tiny network, each restart time and each streak here gives a different report.
@@ -1172,30 +1061,27 @@ fn spelled(typed: Typed) -> Text {
   if typed.is_restart { "--restart{gap}{typed.amount}ms" } else { "--streak{gap}{typed.amount}" }
 }
 
-test "a restart happens or is refused, and another option takes its last value" (typing: Typing)
-    with scenarios {
+test "a restart happens or is refused, and another option takes its last value" (typing: Typing) {
   command = "{each("run", "explain", "study --runs 2", "study --runs 2 --vary restart=5ms")} {tiny}"
   restarts = typing.filter(typed => typed.is_restart)
   streak = typing.last_where(typed => not typed.is_restart)?.amount else 2
-  with_tool(() => {
-    printed = run_command("{command} {typing.map(spelled).join(" ")}")
-    if restarts.size > 1 {
-      stderr = "snowball: --restart can only be given once (see --help)\n"
-      expect printed == CommandResult { exit_code: 2, stderr }
-    } else {
-      var plain = "{command} --streak {streak}"
-      if restarts is [only] and not command.contains("--vary") {
-        plain.add(" --restart {only.amount}ms")
-      }
-
-      expect printed.exit_code == 0 and printed == run_command(plain)
+  printed = snowball("{command} {typing.map(spelled).join(" ")}")
+  if restarts.size > 1 {
+    stderr = "snowball: --restart can only be given once (see --help)\n"
+    expect printed == CommandResult { exit_code: 2, stderr }
+  } else {
+    var plain = "{command} --streak {streak}"
+    if restarts is [only] and not command.contains("--vary") {
+      plain.add(" --restart {only.amount}ms")
     }
-  })
+
+    expect printed.exit_code == 0 and printed == snowball(plain)
+  }
 }
 
-test "a varied restart overrides a plain one" with scenarios {
+test "a varied restart overrides a plain one" {
   study = "study --nodes 40 --liars 6 --sample 8 --streak 4 --runs 5"
-  stdout = """
+  expect report_from("{study} --restart 400ms --vary restart=200ms,1m") == """
     5 runs of each case, from seed 1.
 
     restart  agreed  stalled  disagreed  undecided  mistaken  median     90%    last
@@ -1208,16 +1094,12 @@ test "a varied restart overrides a plain one" with scenarios {
     Stalls: none
 
     """
-  with_tool(() => {
-    expect run_command("{study} --restart 400ms --vary restart=200ms,1m")
-      == CommandResult { stdout }
-  })
 }
 
 const warning =
   "warning: if a run stalls, it could take minutes or more. Lower --time-limit to shorten it.\n"
 
-test "a run that could stall for minutes has a warning, and the same report" with scenarios {
+test "a run that could stall for minutes has a warning, and the same report" {
   stdout = """
     Seed 1: 300 honest nodes and 0 liars. Sample 20, quorum 14, streak 10.
 
@@ -1233,14 +1115,12 @@ test "a run that could stall for minutes has a warning, and the same report" wit
     Answers:   84908 counted, 16066 too late, 0 repeated
 
     """
-  with_tool(() => {
-    expect run_command("run --min-delay 100us --max-delay 500us")
-      == CommandResult { stdout, stderr: warning }
-  })
+  expect snowball("run --min-delay 100us --max-delay 500us")
+    == CommandResult { stdout, stderr: warning }
 }
 
 // The tiny network's round is 12, and its polls take 20ms, so 50,000s is just short enough.
-test "each command warns once if any of its runs could stall for long" with scenarios {
+test "each command warns once if any of its runs could stall for long" {
   (command, is_warned) = each(
     ("run --time-limit 50000s", false),
     ("run --time-limit 50001s", true),
@@ -1252,13 +1132,11 @@ test "each command warns once if any of its runs could stall for long" with scen
     ("study --vary time-limit=50001s,50002s,1s", true),
     ("study --time-limit 50001s --vary time-limit=1s,50000s", false),
   )
-  with_tool(() => {
-    printed = run_command("{command} {tiny}")
-    expect printed.exit_code == 0 and printed.stderr == if is_warned { warning } else { "" }
-  })
+  printed = snowball("{command} {tiny}")
+  expect printed.exit_code == 0 and printed.stderr == if is_warned { warning } else { "" }
 }
 
-test "a refusal never has a warning" with scenarios {
+test "a refusal never has a warning" {
   command = each(
     "run --timeout 1us",
     "run --restart 1s --restart 2s",
@@ -1269,14 +1147,12 @@ test "a refusal never has a warning" with scenarios {
     "study --vary liars=0,300",
     "study --vary timeout=1ms,1us",
   )
-  with_tool(() => {
-    refused = run_command("{command} --time-limit 1000h")
-    expect refused.exit_code == 2 and refused.stdout == ""
-    expect refused.stderr.lines().size == 1 and refused.stderr.starts_with("snowball: ")
-  })
+  refused = snowball("{command} --time-limit 1000h")
+  expect refused.exit_code == 2 and refused.stdout == ""
+  expect refused.stderr.lines().size == 1 and refused.stderr.starts_with("snowball: ")
 }
 
-test "a run that's just at the limit on messages goes ahead, with a warning" with scenarios {
+test "a run that's just at the limit on messages goes ahead, with a warning" {
   options =
     "--nodes 1000 --liars 990 --tactic stuff --sample 100 --quorum 100 --streak 1 " + "--start 0:1"
   stdout = """
@@ -1294,7 +1170,5 @@ test "a run that's just at the limit on messages goes ahead, with a warning" wit
     Answers:   1000 counted, 41144 too late, 54044 repeated
 
     """
-  with_tool(() => {
-    expect run_command("run {options}") == CommandResult { stdout, stderr: warning }
-  })
+  expect snowball("run {options}") == CommandResult { stdout, stderr: warning }
 }
