@@ -6,21 +6,30 @@ import ./wording { id_ranges }
 with scenarios
 
 // Runs the real main on a simulated machine, with these arguments.
-fn snowball(arguments: Str) -> CommandResult {
+pub fn snowball(arguments: Str) -> CommandResult {
   var finished: CommandResult? = none
   scenarios.run(main, autostart: false, () => { finished = run_command(arguments) })
   finished else panic("the scene runs to its end")
 }
 
 // What a command prints. It has to succeed, with no warning.
-fn report_from(arguments: Str) -> Text {
+pub fn report_from(arguments: Str) -> Text {
   finished = snowball(arguments)
   expect finished.exit_code == 0 and finished.stderr == ""
   finished.stdout
 }
 
+// Why a command is refused. It has to exit with 2, and print nothing but that one line.
+pub fn refusal_from(arguments: Str) -> Text {
+  finished = snowball(arguments)
+  reason = finished.stderr.trim_prefix("snowball: ").trim_suffix(" (see --help)\n")
+  expect finished == CommandResult { exit_code: 2, stderr: "snowball: {reason} (see --help)\n" }
+  expect reason.lines().size == 1
+  reason
+}
+
 // This starts no run, so it's safe to try on options that would use up the machine.
-fn is_accepted(line: Str) -> Bool {
+pub fn is_accepted(line: Str) -> Bool {
   words = line.words().list()
   command = cli.parse<Command>("snowball", words) catch e { panic("{e}") }
   _ = job_for(command, words.map(word => "{word}")) catch _ { return false }
@@ -35,7 +44,7 @@ fn column(report: Str, heading: Str) -> List<Text> {
 }
 
 // Four nodes each poll the other three, twice, and each poll takes 20ms.
-const tiny = "--nodes 4 --sample 3 --quorum 3 --streak 2 --start 0:1 --max-delay 10ms"
+pub const tiny = "--nodes 4 --sample 3 --quorum 3 --streak 2 --start 0:1 --max-delay 10ms"
 
 test "run prints its report" {
   expect report_from("run {tiny} --seed 7") == """
@@ -62,12 +71,6 @@ test "a stall is a finding, and not an error" {
     and stalled.stdout.contains("Decisions: none\n")
 }
 
-test "options that conflict are refused" {
-  refused = snowball("run --quorum 10")
-  expect refused.exit_code == 2 and refused.stdout == ""
-  expect refused.stderr.contains("--quorum has to be more than half of --sample")
-}
-
 test "study prints its report" {
   expect report_from("study {tiny} --seed 7 --runs 3") == """
     3 runs, from seed 7.
@@ -84,18 +87,9 @@ test "study prints its report" {
     """
 }
 
-test "a study only uses seeds that can be run again" {
-  expect snowball("study {tiny} --seed {1 << 56} --runs 1").exit_code == 0
-  expect snowball("study {tiny} --seed {1 << 56} --runs 2").exit_code == 2
-}
-
-test "study compares the values of --vary, and refuses a bad one" {
+test "study compares the values of --vary" {
   compared = snowball("study {tiny} --runs 2 --time-limit 1s --vary loss=0,100")
   expect compared.stdout.ends_with("Stalls:\n  --loss 100 --seed 1-2\n\nMisled: none\n")
-  expect snowball("study {tiny} --vary loss=0,101") == CommandResult {
-    exit_code: 2,
-    stderr: "snowball: --loss: has to be a percentage, from 0 to 100 (see --help)\n",
-  }
 }
 
 // One honest node starts with each proposal, and decides the first answer that it hears.
@@ -117,9 +111,8 @@ test "a long study lists just the seeds that disagree when they're run alone" {
   expect printed.lines()[3].words().list()[..3].join(" ") == "{100 - count} 0 {count}"
 }
 
-test "the help gives the defaults, and a mistyped option is refused" {
+test "the help gives the defaults" {
   expect report_from("study --help").contains("(1:1 by default)")
-  expect snowball("run --runs 5").exit_code == 2
 }
 
 // Everyone decides after two round trips, which here take 40us.
@@ -372,42 +365,6 @@ test "run and study report just the runs that the tables show were misled" (seed
   }
 }
 
-test "a run or a study that's too large for memory is refused" {
-  (command, option) =
-    each(("study --runs 99999999999", "--runs"), ("run --nodes 99999999999", "--nodes"))
-  refused = snowball(command)
-  expect refused.exit_code == 2 and refused.stdout == "" and refused.stderr.contains(option)
-}
-
-test "too many nodes are refused by both commands, even when they're varied" {
-  command = each(
-    "run --nodes 100001",
-    "study --nodes 100001 --runs 1",
-    "study --runs 1 --vary nodes=50,100001",
-    "run --nodes {Int.max_value()}",
-  )
-  stderr = "snowball: --nodes must be 1 to 100000 (see --help)\n"
-  expect snowball(command) == CommandResult { exit_code: 2, stderr }
-}
-
-test "a study is refused if any of its cases is too large" {
-  options = each(
-    "--runs 100001",
-    "--runs 10000 --vary nodes=50,3001",
-    "--runs 10000 --vary nodes=3001,50",
-    "--nodes 100000 --runs 301",
-    "--runs {Int.max_value()} --seed 2",
-  )
-  stderr = "snowball: a case's --nodes times --runs can be 30,000,000 at most, "
-    + "so split the study by --seed (see --help)\n"
-  expect snowball("study {options}") == CommandResult { exit_code: 2, stderr }
-}
-
-test "a study's size goes by the nodes of its cases, and not by a --nodes that they override" {
-  printed = snowball("study --nodes 100000 --sample 1 --streak 1 --runs 301 --vary nodes=2")
-  expect printed.stdout.starts_with("301 runs, from seed 1.\n")
-}
-
 test "a row of an explanation includes what happens at exactly its time" {
   options = "--nodes 5 --liars 1 --tactic silent --start 3:1 --sample 4 --quorum 3 --streak 2 "
     + "--min-delay 10ms --max-delay 10ms --timeout 30ms --time-limit 60ms --seed 1 "
@@ -590,17 +547,6 @@ test "explain follows the first node of each camp, and the first that's undecide
     """
 }
 
-test "a step that's too short is refused" {
-  (options, reason) = each(
-    ("--every 999us --time-limit 1s", ": has to be at least 1ms"),
-    ("--every 0s --time-limit 1s", ": has to be at least 1ms"),
-    ("--every 2ms", " can't be less than a ten-thousandth of --time-limit"),
-    ("--every 3ms --time-limit 30000001us", " can't be less than a ten-thousandth of --time-limit"),
-  )
-  stderr = "snowball: --every{reason} (see --help)\n"
-  expect snowball("explain {options}") == CommandResult { exit_code: 2, stderr }
-}
-
 // The run ends at 40ms. The default step goes by that, and not by the time limit.
 test "the shortest and the longest steps are accepted" {
   (options, row_count) = each(
@@ -611,12 +557,6 @@ test "the shortest and the longest steps are accepted" {
   )
   printed = snowball("explain {tiny} {options}").stdout
   expect printed.lines().count(line => line.trim().starts_with("0.0")) == row_count
-}
-
-test "explain refuses what run does, in the same words" {
-  options = each("--quorum 10", "--nodes 100001", "--liars 300", "--runs 5", "--timeout 0s")
-  refused = snowball("explain {options}")
-  expect refused.exit_code == 2 and refused == snowball("run {options}")
 }
 
 test "followed nodes are shown once each, lowest first, with their open polls" {
@@ -746,32 +686,11 @@ test "a node may decide a proposal in which it has less confidence" {
     """
 }
 
-test "a list that can't be followed is refused" {
-  (options, reason) = each(
-    ("--liars 15 --follow 280-285", " names a liar"),
-    ("--follow 0,300", " names a node that doesn't exist"),
-    ("--follow 0-{1 << 56}", " names a node that doesn't exist"),
-    ("--nodes 2000 --follow 0-999,1500", " can name 1,000 different nodes at most"),
-    ("--follow 5-3", " has to be ids of nodes"),
-    ("--follow ''", " has to be ids of nodes"),
-    ("--follow 1,,2", " has to be ids of nodes"),
-  )
-  refused = snowball("explain {options}")
-  expect refused.exit_code == 2 and refused.stdout == ""
-  expect refused.stderr.starts_with("snowball: --follow{reason}")
-}
-
 test "1,000 different nodes can be followed, up to the last honest one" {
   options = "--nodes 1002 --liars 1 --sample 1 --streak 1 --follow 400-1000,1-600,1000"
   headings = report_from("explain {options}").lines().filter(line => line.starts_with("Node"))
   expect headings.map(line => line.words().get(1)?.to_int() else 0)
     == List.filled_by(1000, at => at + 1)
-}
-
-test "run and study don't take explain's options" {
-  command = "{each("run", "study")} {each("--every 1s", "--follow 0")}"
-  refused = snowball(command)
-  expect refused.exit_code == 2 and refused.stderr.contains("unknown option")
 }
 
 test "a restart cuts off each node's poll, and its row shows the node as it's left" {
@@ -1007,76 +926,9 @@ test "a restart after the run's end changes nothing, however late it is" {
   expect late.exit_code == 0 and late == snowball(command)
 }
 
-test "a restart time that's zero or malformed is refused by name" {
-  start =
-    each("run --restart ", "study --restart ", "explain --restart ", "study --vary restart=1s,")
-  time = each("0s", "-1s", "5", "soon")
-  refused = snowball("{start}{time}")
-  expect refused.exit_code == 2 and refused.stdout == "" and refused.stderr.contains("--restart")
-}
-
 test "each command's help has --restart" {
   command = each("run", "study", "explain")
   expect report_from("{command} --help").contains("--restart TIME")
-}
-
-test "options that would run out of memory aren't accepted" {
-  command = each("run", "explain", "study")
-  options = each(
-    "--nodes 20000 --sample 19999 --time-limit 1ms",
-    "--nodes 3000 --sample 2999 --liars 300 --tactic stuff --streak 1",
-    "--timeout 1us",
-  )
-  expect not is_accepted("{command} {options}")
-}
-
-test "a run that's too large is refused, with the limit and what to change" {
-  command = each(
-    "run --nodes 20000 --sample 19999 --time-limit 1ms",
-    "explain --timeout 1us",
-    "study --nodes 1000 --tactic stuff --sample 100 --quorum 100 --vary liars=990,991",
-    "study --vary timeout=1us,250ms",
-  )
-  stderr = "snowball: a run could have over 10,000,000 messages on their way at once, "
-    + "so lower --sample or --nodes, or raise --timeout (see --help)\n"
-  expect snowball(command) == CommandResult { exit_code: 2, stderr }
-}
-
-test "the limit on messages goes by a study's cases, and not by an option that they override" {
-  expect is_accepted("study --timeout 1us --vary timeout=250ms,1s")
-}
-
-test "a second restart is refused, and isn't dropped" {
-  refused = snowball("run --restart 1s --restart=2s")
-  expect refused.exit_code == 2 and refused.stdout == "" and refused.stderr.contains("--restart")
-}
-
-// In the tiny network, each restart time and each streak here gives a different report.
-type Amount = Int where 1 <= it <= 3
-data Typed { is_restart: Bool, amount: Amount, is_joined: Bool }
-type Typing = List<Typed> where it.size <= 5
-
-fn spelled(typed: Typed) -> Text {
-  gap = if typed.is_joined { "=" } else { " " }
-  if typed.is_restart { "--restart{gap}{typed.amount}ms" } else { "--streak{gap}{typed.amount}" }
-}
-
-test "a restart happens or is refused, and another option takes its last value" (typing: Typing) {
-  command = "{each("run", "explain", "study --runs 2", "study --runs 2 --vary restart=5ms")} {tiny}"
-  restarts = typing.filter(typed => typed.is_restart)
-  streak = typing.last_where(typed => not typed.is_restart)?.amount else 2
-  printed = snowball("{command} {typing.map(spelled).join(" ")}")
-  if restarts.size > 1 {
-    stderr = "snowball: --restart can only be given once (see --help)\n"
-    expect printed == CommandResult { exit_code: 2, stderr }
-  } else {
-    var plain = "{command} --streak {streak}"
-    if restarts is [only] and not command.contains("--vary") {
-      plain.add(" --restart {only.amount}ms")
-    }
-
-    expect printed.exit_code == 0 and printed == snowball(plain)
-  }
 }
 
 test "a varied restart overrides a plain one" {
@@ -1134,22 +986,6 @@ test "each command warns once if any of its runs could stall for long" {
   )
   printed = snowball("{command} {tiny}")
   expect printed.exit_code == 0 and printed.stderr == if is_warned { warning } else { "" }
-}
-
-test "a refusal never has a warning" {
-  command = each(
-    "run --timeout 1us",
-    "run --restart 1s --restart 2s",
-    "explain --every 1ms",
-    "explain --follow 300",
-    "study --runs 100001",
-    "study --seed {1 << 56}",
-    "study --vary liars=0,300",
-    "study --vary timeout=1ms,1us",
-  )
-  refused = snowball("{command} --time-limit 1000h")
-  expect refused.exit_code == 2 and refused.stdout == ""
-  expect refused.stderr.lines().size == 1 and refused.stderr.starts_with("snowball: ")
 }
 
 test "a run that's just at the limit on messages goes ahead, with a warning" {
