@@ -8,6 +8,11 @@ test "options that conflict are refused" {
   expect refusal_from("run --quorum 10") == "--quorum has to be more than half of --sample"
 }
 
+test "a conflict is reported before too many messages or a second restart" {
+  expect refusal_from("explain --quorum 10 --timeout 1us --restart 1s --restart 2s")
+    == "--quorum has to be more than half of --sample"
+}
+
 test "explain refuses what run does, in the same words" {
   options = each("--quorum 10", "--nodes 100001", "--liars 300", "--runs 5", "--timeout 0s")
   expect refusal_from("explain {options}") == refusal_from("run {options}")
@@ -24,6 +29,11 @@ test "a command doesn't take another's options" {
 test "a bad value of --vary is refused" {
   expect refusal_from("study {tiny} --vary loss=0,101")
     == "--loss: has to be a percentage, from 0 to 100"
+}
+
+test "the seed can't be varied" {
+  expect refusal_from("study --vary seed=1,2")
+    .starts_with("--vary has to name one of run's options")
 }
 
 test "a study only uses seeds that can be run again" {
