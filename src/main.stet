@@ -4,6 +4,7 @@ import io
 import ./account
 import ./belief { Count }
 import ./explain_report
+import ./limits_spec
 import ./options { Conflict, Focus, Options, Plan, check_restarts }
 import ./poll { NodeId }
 import ./run_report
@@ -35,11 +36,14 @@ fn Job.setups(self) -> List<Setup> {
 }
 
 // A case's runs are all kept in memory, so none is started that's over the limit.
-claim before study.run(setup, _, run_count) { setup.node_count * run_count <= 30_000_000 }
+claim before study.run(setup, _, run_count) {
+  not limits_spec.has_too_many_runs(setup.node_count, run_count)
+}
 
 // No run starts that's over the limit on messages, or that could stall for long without a warning.
 spec fn may_start(setup: Setup) -> Bool {
-  workload.is_within_limit(setup) and (not workload.needs_warning(setup) or io.print_error called)
+  not limits_spec.has_too_many_messages(setup)
+    and (not limits_spec.can_stall_long(setup) or io.print_error called)
 }
 
 claim before report_run(setup, _) { may_start(setup) }
@@ -78,7 +82,7 @@ fn job_for(command: Command, words: [Text]) -> Job uses nothing {
   }
 
   check_restarts(words)
-  if job.setups().any(workload.is_too_large) { fail Conflict.too_many_messages }
+  if job.setups().any(workload.has_too_many_messages) { fail Conflict.too_many_messages }
   job
 }
 

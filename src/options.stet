@@ -2,6 +2,8 @@
 import cli
 import ./belief { Count }
 import ./liars { Tactic }
+import ./limits
+import ./limits_spec
 import ./network { Conditions, Percent, Wait }
 import ./node { Rules }
 import ./node_list { NodeList }
@@ -46,7 +48,7 @@ pub data Plan {
 
 pub Plan is cli.Cli { vary as "--vary OPTION=VALUES" }
 
-pub type Step = Duration where it >= 1ms, "has to be at least 1ms"
+pub type Step = Duration where it >= limits.min_step, "has to be at least 1ms"
 
 // What an explanation adds to a run's options.
 pub data Focus {
@@ -99,11 +101,10 @@ pub fn check_restarts(words: [Text]) {
   if words.count(word => word.cut('=').0 == "--restart") > 1 { fail Conflict.restarted_twice }
 }
 
-// A study keeps all of a case's runs in memory.
 pub fn Plan.check_size(self, node_count: NodeCount) {
-  claim succeeds == (node_count * @runs <= 30_000_000)
+  claim fails == limits_spec.has_too_many_runs(node_count, @runs)
 
-  if @runs > 30_000_000 / node_count { fail Conflict.too_many_runs }
+  if @runs > limits.max_nodes_times_runs / node_count { fail Conflict.too_many_runs }
 }
 
 // Each seed of a study has to be one that the run command accepts.
@@ -112,9 +113,9 @@ pub fn Plan.check_seeds(self, first_seed: Size) {
 }
 
 pub fn Focus.check_step(self, setup: Setup) {
-  claim fails == (@step is some(step) and 10_000 * step.micros() < setup.time_limit.micros())
+  claim fails == (@step is some(step) and limits_spec.has_too_many_steps(step, setup.time_limit))
 
-  if @step is some(step) and step.micros() < setup.time_limit.micros().ceil_div(10_000) {
+  if @step is some(step) and step.micros() < setup.time_limit.micros().ceil_div(limits.max_steps) {
     fail Conflict.step_too_short
   }
 }
@@ -123,7 +124,7 @@ pub fn Focus.check_step(self, setup: Setup) {
 pub fn Focus.followed(self, setup: Setup) -> Set<NodeId>? {
   claim if succeeds { (result is none) == (@follow is none) }
   claim if succeeds and result is some(ids) and @follow is some(list) {
-    ids.size <= 1000
+    not limits_spec.is_too_many_to_follow(ids.size)
       and every id: NodeId { ids.has(id) == list.names(id) }
       and every id in ids { id < setup.honest_count() }
   }
@@ -131,7 +132,7 @@ pub fn Focus.followed(self, setup: Setup) -> Set<NodeId>? {
   list = try @follow
   if list.ranges.any(range => range.last >= setup.node_count) { fail Conflict.follows_no_node }
   if list.ranges.any(range => range.last >= setup.honest_count()) { fail Conflict.follows_liar }
-  ids = list.ids(1000) else fail Conflict.follows_too_many
+  ids = list.ids(limits.max_followed) else fail Conflict.follows_too_many
   ids
 }
 

@@ -2,6 +2,7 @@
 import random { Rng }
 import ./belief { Belief }
 import ./liars { Liars, Query, Support, Tactic, follows_tactic }
+import ./limits
 import ./network { Conditions, Network, Wait }
 import ./node { Node, Rules }
 import ./outcome { AnswerCounts, Decision, Fate, Outcome }
@@ -11,7 +12,7 @@ import ./sampling
 // For each proposal, its share of the honest nodes at the start.
 pub type Shares = List<u32> where it.size >= 2 and it.any(share => share > 0)
 
-pub type NodeCount = Int where 1 <= it <= 100_000
+pub type NodeCount = Int where 1 <= it <= limits.max_nodes
 
 // A restart that's due after the run's end never happens, so no time is too late.
 pub type RestartTime = Duration where it > 0s, "has to be longer than zero"

@@ -1,36 +1,23 @@
 // Estimates of what a run will cost, from its options alone.
+import ./limits
+import ./limits_spec
 import ./simulation { Setup }
 
-spec fn round_of(setup: Setup) -> Int {
-  sample = setup.rules.sample_size
-  setup.node_count * sample
-    + if setup.tactic is :stuff { setup.liar_count * sample * setup.rules.quorum } else { 0 }
-}
-
-pub spec fn is_within_limit(setup: Setup) -> Bool {
-  shorter = min(setup.conditions.max_delay.micros(), setup.time_limit.micros())
-  round_of(setup) * shorter.ceil_div(setup.poll_timeout.micros()) <= 10_000_000
-}
-
-pub spec fn needs_warning(setup: Setup) -> Bool {
-  shorter = min(setup.poll_timeout.micros(), 2 * setup.conditions.max_delay.micros())
-  round_of(setup) * setup.time_limit.micros().ceil_div(shorter) > 30_000_000
-}
-
 // This and the next divide their limits, since the products may not fit in an Int.
-pub fn is_too_large(setup: Setup) -> Bool {
-  claim result == not is_within_limit(setup)
+pub fn has_too_many_messages(setup: Setup) -> Bool {
+  claim result == limits_spec.has_too_many_messages(setup)
 
   // However short a run is, every honest node sends its first queries at once.
-  claim result or setup.honest_count() * setup.rules.sample_size <= 10_000_000
+  claim result
+    or not limits_spec.is_too_many_at_once(setup.honest_count() * setup.rules.sample_size)
 
-  overlap(setup) > 10_000_000 / round(setup)
+  overlap(setup) > limits.max_messages_at_once / round(setup)
 }
 
 pub fn can_stall_long(setup: Setup) -> Bool {
-  claim result == needs_warning(setup)
+  claim result == limits_spec.can_stall_long(setup)
 
-  stall_length(setup) > 30_000_000 / round(setup)
+  stall_length(setup) > limits.max_messages_without_warning / round(setup)
 }
 
 // About how many messages are on their way when each node has one poll open.

@@ -1,6 +1,6 @@
 import ./options { options_from }
 
-fn is_refused(line: Str) -> Bool { is_too_large(options_from(line).setup()) }
+fn is_refused(line: Str) -> Bool { has_too_many_messages(options_from(line).setup()) }
 
 test is_refused {
   ""                                  => false
