@@ -87,6 +87,9 @@ fn job_for(command: Command, words: [Text]) -> Job uses nothing {
 }
 
 fn report(job: Job) -> Text uses nothing {
+  // This repeats the body on purpose. The other claims stop at the three reports, and main's only
+  // say that this text is printed. So without it, an edit here could cut a report short or run the
+  // wrong seed, and all of those would still hold.
   claim result == match job {
     :run(setup, seed) => report_run(setup, seed)
     :study(cases, first_seed, run_count) => report_study(cases, first_seed, run_count)
@@ -114,8 +117,6 @@ fn report_explain(setup: Setup, seed: Size, step: Duration?, followed: Set<NodeI
 }
 
 fn report_study(cases: [Case], first_seed: Size, run_count: Count) -> Text {
-  claim result.starts_with(run_count.with_noun("run", "runs"))
-
   // Whichever case and seed it happens in, a disagreement is in the report.
   claim every case in cases {
     every index in 0..run_count {
@@ -129,7 +130,9 @@ fn report_study(cases: [Case], first_seed: Size, run_count: Count) -> Text {
     }
   }
 
-  // Each case has one row, from its own setup and the same seeds as the rest.
+  // Each case has one row, from its own setup and the same seeds as the rest. This repeats the body
+  // on purpose. The claim above only covers disagreements, so without this one, an edit could drop
+  // a case that has none, or add runs that weren't asked for.
   claim result == study_report.describe(first_seed, run_count, cases.map(case => {
     Row {
       choices: case.choices,
