@@ -5,7 +5,8 @@
 import ./belief { Belief, PollResult }
 import ./outcome { Fate, Outcome }
 import ./poll { Ending, NodeId, Poll, Proposal }
-import ./simulation { Participant, Setup, Simulation }
+import ./setup { Setup }
+import ./simulation { Participant, Simulation }
 import ./timeline { Timeline, default_step }
 
 pub data PollEnd { time: Duration, ending: Ending }

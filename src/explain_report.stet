@@ -4,7 +4,7 @@ import ./account { Account, Entry }
 import ./outcome { Fate }
 import ./poll { NodeId }
 import ./run_report
-import ./simulation { Setup }
+import ./setup { Setup }
 import ./wording { proposal_name, time_text }
 
 pub fn describe(setup: Setup, account: Account) -> Text {

@@ -1,7 +1,7 @@
 // The limits as README.md gives them, for claims to hold the checks to. Each function is true of
 // what's over its limit. They share no number or helper with the checks, on purpose, since one slip
 // would then change both.
-import ./simulation { Setup }
+import ./setup { Setup }
 
 // The spec of options.Plan.check_size.
 pub spec fn has_too_many_runs(node_count: Int, run_count: Int) -> Bool {

@@ -8,7 +8,8 @@ import ./limits_spec
 import ./options { Conflict, Focus, Options, Plan, check_restarts }
 import ./poll { NodeId }
 import ./run_report
-import ./simulation { Setup, Simulation }
+import ./setup { Setup }
+import ./simulation { Simulation }
 import ./study { Disagreement }
 import ./study_report { Row, disagreement_line, entry }
 import ./sweep { Case }

@@ -5,7 +5,7 @@ import random { Rng }
 import ./network { Traffic }
 import ./outcome { AnswerCounts, Decision, Fate, Outcome }
 import ./sampling
-import ./simulation { Setup }
+import ./setup { Setup }
 
 type Kind = query | answer | timeout
 data Event { kind: Kind, asker: Size, poll: Int, peer: Size = 0, proposal: Size = 0 }

@@ -8,7 +8,7 @@ import ./network { Conditions, Percent, Wait }
 import ./node { Rules }
 import ./node_list { NodeList }
 import ./poll { NodeId }
-import ./simulation { NodeCount, RestartTime, Setup, Shares }
+import ./setup { NodeCount, RestartTime, Setup, Shares }
 
 pub data Options {
   nodes: NodeCount = 300,     // how many nodes there are, including liars

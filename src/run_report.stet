@@ -2,7 +2,7 @@
 import unicode
 import ./outcome { Outcome }
 import ./poll { NodeId, Proposal }
-import ./simulation { Setup }
+import ./setup { Setup }
 import ./wording { id_ranges, proposal_name, time_quantiles }
 
 pub fn describe(setup: Setup, outcome: Outcome) -> Text {

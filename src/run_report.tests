@@ -1,6 +1,6 @@
 import ./network { Traffic }
 import ./outcome { AnswerCounts, outcome_of }
-import ./simulation { calm_setup }
+import ./setup { calm_setup }
 
 test "a run that disagrees, stalls and is misled reports all three, and names the nodes" {
   setup = Setup { ..calm_setup(), node_count: 8, liar_count: 1, shares: [1, 0, 0] }

@@ -3,7 +3,8 @@ import parallel
 import ./belief { Count }
 import ./outcome { Outcome }
 import ./poll { Proposal }
-import ./simulation { Setup }
+import ./setup { Setup }
+import ./simulation
 
 // A run whose honest nodes disagreed, and how many of them decided each proposal.
 pub data Disagreement { seed: Int, camp_sizes: List<(Proposal, Int)> }

@@ -1,6 +1,6 @@
 import ./node { Rules }
 import ./outcome { outcome_of }
-import ./simulation { calm_setup }
+import ./setup { calm_setup }
 
 // The runs have seeds 1, 2 and so on.
 pub fn summary_of(runs: [Str]) -> Summary {

@@ -1,7 +1,7 @@
 // Turns a study's --vary options into the cases that it compares.
 import cli
 import ./options { Conflict, Options }
-import ./simulation { Setup }
+import ./setup { Setup }
 
 // The options that can vary.
 type Knob =

@@ -1,7 +1,7 @@
 // Estimates of what a run will cost, from its options alone.
 import ./limits
 import ./limits_spec
-import ./simulation { Setup }
+import ./setup { Setup }
 
 // This and the next divide their limits, since the products may not fit in an Int.
 pub fn has_too_many_messages(setup: Setup) -> Bool {
