@@ -1,7 +1,7 @@
 // What a node believes, and how the result of each poll changes that.
+import ./count { Count }
 import ./poll { Proposal }
 
-pub type Count = Int where 1 <= it <= 1 << 56  // Any size but zero.
 pub type PollResult = won(Proposal) | failed
 
 pub type Belief {

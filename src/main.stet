@@ -2,7 +2,7 @@
 import cli
 import io
 import ./account
-import ./belief { Count }
+import ./count { Count }
 import ./explain_report
 import ./limits_spec
 import ./options { Conflict, Focus, Options, Plan, check_restarts }

@@ -1,6 +1,7 @@
 // The rules that an honest node follows. It has no clock or network: its caller picks its peers,
 // carries its messages and tells it when a poll has run out of time.
-import ./belief { Belief, Count, PollResult }
+import ./belief { Belief, PollResult }
+import ./count { Count }
 import ./poll { Answer, NodeId, Poll, Proposal, Receipt }
 
 // The quorum is a majority of the sample, so at most one proposal can reach it.

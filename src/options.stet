@@ -1,6 +1,6 @@
 // The command-line options that describe a run.
 import cli
-import ./belief { Count }
+import ./count { Count }
 import ./liars { Tactic }
 import ./limits
 import ./limits_spec

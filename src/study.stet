@@ -1,6 +1,6 @@
 // Runs one setup with many seeds, and sums up what happened.
 import parallel
-import ./belief { Count }
+import ./count { Count }
 import ./outcome { Outcome }
 import ./poll { Proposal }
 import ./setup { Setup }
