@@ -241,8 +241,7 @@ pub inline fn Simulation.step(edit self) -> Progress {
       if @deliver_answer(asker, answer) is some(poll) { return :poll_ended(asker, poll) }
     }
     :timeout(asker, poll_number) => {
-      ended = @update_node(asker, (edit node) => node.time_out(poll_number))
-      if take ended is some(poll) { return :poll_ended(asker, poll) }
+      if @time_out_poll(asker, poll_number) is some(poll) { return :poll_ended(asker, poll) }
     }
     :restart(id) => {
       if @restart_node(id) is some(poll) { return :poll_ended(id, poll) }
@@ -332,6 +331,11 @@ fn Simulation.deliver_answer(edit self, asker: NodeId, answer: Answer) -> Poll? 
   }
 
   ended
+}
+
+// Returns that poll, unless it had already ended.
+fn Simulation.time_out_poll(edit self, asker: NodeId, poll_number: Int) -> Poll? {
+  @update_node(asker, (edit node) => node.time_out(poll_number))
 }
 
 // Returns the poll that's cut off, unless the node has decided.
