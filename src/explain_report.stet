@@ -1,11 +1,10 @@
 // The report that explains a run.
-import unicode
 import ./account { Account, Entry }
 import ./outcome { Fate }
 import ./poll { NodeId }
 import ./run_report
 import ./setup { Setup }
-import ./wording { proposal_name, time_text }
+import ./wording { proposal_name, right_aligned, time_text }
 
 pub fn describe(setup: Setup, account: Account) -> Text {
   claim result.starts_with(run_report.describe(setup, account.outcome))
@@ -31,7 +30,7 @@ fn over_time(account: Account, names: [Text]) -> Text {
   })
 
   all = account.timeline.totals()
-  "Over time:\n{aligned(header, rows)}"
+  "Over time:\n{right_aligned(header, rows)}"
     + "Polls in all: {all.won} won, {all.split} split, {all.short} short, {account.open_count} open\n"
 }
 
@@ -49,7 +48,7 @@ fn poll_table(entries: [Entry], names: [Text]) -> Text {
   var header: List<Text> = ["poll", "ended"]
   header.extend(names)
   header += ["missing", "from liars", "result", "streak", "prefers", "confidence"]
-  aligned(header, entries.map(poll_cells))
+  right_aligned(header, entries.map(poll_cells))
 }
 
 fn poll_cells(entry: Entry) -> List<Text> {
@@ -69,9 +68,3 @@ fn poll_cells(entry: Entry) -> List<Text> {
 }
 
 fn numbers(counts: [Int]) -> List<Text> { counts.map(count => "{count}") }
-
-// It takes the rows to save a copy, since there can be millions.
-fn aligned(header: List<Text>, take rows: List<List<Text>>) -> Text {
-  rows.insert(0, header)
-  unicode.format_table(rows, List.filled(header.size, unicode.Align.right))
-}

@@ -1,9 +1,8 @@
 // The report on a study.
 import shlex
-import unicode
 import ./study { Disagreement, Summary }
 import ./sweep { Choice }
-import ./wording { id_ranges, proposal_name, time_quantiles }
+import ./wording { id_ranges, proposal_name, right_aligned, time_quantiles }
 
 pub data Row { choices: List<Choice>, can_be_misled: Bool, summary: Summary }
 
@@ -61,29 +60,39 @@ fn misled_list(rows: [Row]) -> Text {
     + section("Misled", rows.filter_map(row => seeds_line(row.choices, row.summary.misled_seeds)))
 }
 
+// The columns that follow the varied options, from left to right.
+table Column | heading: Text {
+  agreed     | "agreed"
+  stalled    | "stalled"
+  disagreed  | "disagreed"
+  misled     | "misled"
+  undecided  | "undecided"
+  mistaken   | "mistaken"
+  median     | "median"
+  ninetieth  | "90%"
+  last       | "last"
+}
+
 fn summary_table(rows: [Row]) -> Text {
-  with_misled = shows_misled(rows)
-  header = rows[0].choices.map(choice => choice.name) + columns(with_misled)
-  body = rows.map(row => row.choices.map(choice => choice.value) + cells(row.summary, with_misled))
-  unicode.format_table([header] + body, List.filled(header.size, unicode.Align.right))
+  columns = Column.all.filter(column => column is not :misled or shows_misled(rows))
+  header = rows[0].choices.map(choice => choice.name) + columns.map(column => column.heading)
+  body = rows.map(row => row.choices.map(choice => choice.value) + cells(row.summary, columns))
+  right_aligned(header, body)
 }
 
-fn columns(with_misled: Bool) -> List<Text> {
-  var names: List<Text> = ["agreed", "stalled", "disagreed"]
-  if with_misled { names.push("misled") }
-  names + ["undecided", "mistaken", "median", "90%", "last"]
-}
-
-fn cells(summary: Summary, with_misled: Bool) -> List<Text> {
-  var counts: List<Text> = [
-    "{summary.agreed_count}",
-    "{summary.stalled_seeds.size}",
-    "{summary.disagreements.size}",
-  ]
-  if with_misled { counts.push("{summary.misled_seeds.size}") }
-  counts.push(percentage(summary.undecided_count, summary.honest_count))
-  counts.push(percentage(summary.mistaken_count, summary.honest_count))
-  counts + (time_quantiles(summary.decision_times, [0.5, 0.9, 1.0]) else ["-", "-", "-"])
+fn cells(summary: Summary, columns: [Column]) -> List<Text> {
+  times = time_quantiles(summary.decision_times, [0.5, 0.9, 1.0]) else ["-", "-", "-"]
+  columns.map(column => match column {
+    :agreed => "{summary.agreed_count}"
+    :stalled => "{summary.stalled_seeds.size}"
+    :disagreed => "{summary.disagreements.size}"
+    :misled => "{summary.misled_seeds.size}"
+    :undecided => percentage(summary.undecided_count, summary.honest_count)
+    :mistaken => percentage(summary.mistaken_count, summary.honest_count)
+    :median => times[0]
+    :ninetieth => times[1]
+    :last => times[2]
+  })
 }
 
 // Rounding never makes a few nodes look like none, or nearly all look like all.

@@ -1,5 +1,6 @@
-// How reports write proposals, nodes and times.
+// How reports write proposals, nodes, times and tables.
 import sorted
+import unicode
 import ./poll { Proposal }
 
 // A to Z, and then AA, as a spreadsheet names its columns.
@@ -33,4 +34,10 @@ fn seconds_text(seconds: F64) -> Text { "{seconds.to_fixed(decimal_places(second
 // A short time keeps three significant digits, down to the microsecond that the clock counts in.
 fn decimal_places(seconds: F64) -> Size {
   3 + [0.1, 0.01, 0.001].count(threshold => seconds < threshold)
+}
+
+// Lays out a table. It takes the rows to save a copy, since there can be millions.
+pub fn right_aligned(header: List<Text>, take rows: List<List<Text>>) -> Text {
+  rows.insert(0, header)
+  unicode.format_table(rows, List.filled(header.size, unicode.Align.right))
 }
