@@ -19,46 +19,15 @@ pub fn describe(first_seed: Int, run_count: Int, rows: [Row]) -> Text {
   }
 
   // The lists end the report, and hold nothing else.
-  spec disagreements = rows.flat_map(row => {
-    row.summary.disagreements.map(found => disagreement_line(row.choices, found))
-  })
-
-  spec stalls = rows.filter_map(row => seeds_line(row.choices, row.summary.stalled_seeds))
-  claim result.ends_with(
-    listing("Disagreements", disagreements) + "\n" + listing("Stalls", stalls) + misled_list(rows)
-  )
+  claim result.ends_with(expected_findings(rows))
 
   each_case = if rows.size > 1 { " of each case" } else { "" }
   heading = "{run_count.with_noun("run", "runs")}{each_case}, from seed {first_seed}.\n"
-  disagreement_list = section("Disagreements", rows.flat_map(disagreement_lines))
-  stall_list =
-    section("Stalls", rows.filter_map(row => seeds_line(row.choices, row.summary.stalled_seeds)))
-
-  prove every row in rows {
-    every found in row.summary.disagreements {
-      disagreement_list.contains(entry(disagreement_line(row.choices, found)))
-    }
-  }
-
-  "{heading}\n{summary_table(rows)}\n{disagreement_list}\n{stall_list}{misled_list(rows)}"
+  "{heading}\n{summary_table(rows)}\n{findings(rows)}"
 }
 
 // One case that can be misled is enough for the column and the list, even if no run was.
 fn shows_misled(rows: [Row]) -> Bool { rows.any(row => row.can_be_misled) }
-
-// This begins with the blank line that sets it apart.
-fn misled_list(rows: [Row]) -> Text {
-  spec lines = rows.filter_map(row => seeds_line(row.choices, row.summary.misled_seeds))
-  claim if any row in rows { row.can_be_misled } {
-    result == "\n" + listing("Misled", lines)
-  } else {
-    result.is_empty()
-  }
-
-  if not shows_misled(rows) { return "" }
-  "\n"
-    + section("Misled", rows.filter_map(row => seeds_line(row.choices, row.summary.misled_seeds)))
-}
 
 // The columns that follow the varied options, from left to right.
 table Column | heading: Text {
@@ -103,6 +72,42 @@ fn percentage(part: Int, whole: Int) -> Text {
   "{digits}%"
 }
 
+// The spec of `findings`.
+spec fn expected_findings(rows: [Row]) -> [u8] {
+  disagreements = rows.flat_map(row => {
+    row.summary.disagreements.map(found => disagreement_line(row.choices, found))
+  })
+
+  stalls = rows.filter_map(row => seeds_line(row.choices, row.summary.stalled_seeds))
+  misled = rows.filter_map(row => seeds_line(row.choices, row.summary.misled_seeds))
+  first_two = listing("Disagreements", disagreements) + "\n" + listing("Stalls", stalls)
+  if any row in rows { row.can_be_misled } {
+    first_two + "\n" + listing("Misled", misled)
+  } else {
+    first_two
+  }
+}
+
+// The lists of the runs that went wrong, with a blank line between each and the next.
+fn findings(rows: [Row]) -> Text {
+  claim result == expected_findings(rows)
+  claim every row in rows {
+    every found in row.summary.disagreements {
+      result.contains(entry(disagreement_line(row.choices, found)))
+    }
+  }
+
+  var lists: List<Text> = [
+    section("Disagreements", rows.flat_map(disagreement_lines)),
+    section("Stalls", seeds_lines(rows, summary => summary.stalled_seeds)),
+  ]
+  if shows_misled(rows) {
+    lists.push(section("Misled", seeds_lines(rows, summary => summary.misled_seeds)))
+  }
+
+  lists.join("\n")
+}
+
 // Each finding begins with the options that the run command needs, to repeat it in detail.
 fn options_for(choices: [Choice]) -> Text {
   claim every choice in choices {
@@ -122,11 +127,23 @@ pub fn disagreement_line(choices: [Choice], found: Disagreement) -> Text {
     result.contains(" {size} decided {proposal_name(proposal)}")
   }
 
-  "{options_for(choices)}--seed {found.seed}:{camps(found)}"
+  camps = found.camp_sizes.map(((proposal, size)) => "{size} decided {proposal_name(proposal)}")
+  labeled("{options_for(choices)}--seed {found.seed}", camps)
 }
 
-fn camps(found: Disagreement) -> Text {
-  found.camp_sizes.map(((proposal, size)) => " {size} decided {proposal_name(proposal)}").join(",")
+// As in "label: one, two".
+fn labeled(label: Str, parts: [Text]) -> Text {
+  claim result.starts_with(label + ":")
+
+  // With the space, a claim on "2 decided A" can't be met by "12 decided A".
+  claim every part in parts { result.contains(" " + part) }
+
+  "{label}: {parts.join(", ")}"
+}
+
+// A line for each case in which `seeds_of` finds any seeds.
+fn seeds_lines(rows: [Row], seeds_of: fn(Summary) -> [Int]) -> List<Text> {
+  rows.filter_map(row => seeds_line(row.choices, seeds_of(row.summary)))
 }
 
 fn seeds_line(choices: [Choice], seeds: [Int]) -> Text? {
