@@ -11,7 +11,7 @@ import ./run_report
 import ./setup { Setup }
 import ./simulation { Simulation }
 import ./study { Disagreement }
-import ./study_report { Row, disagreement_line, entry }
+import ./study_report { CaseSummary, disagreement_line, list_item }
 import ./sweep { Case }
 import ./workload
 
@@ -125,32 +125,32 @@ fn report_study(cases: [Case], first_seed: Size, run_count: Count) -> Text {
       if outcome.has_disagreement() {
         any found: Disagreement {
           found.is_true_of(outcome)
-            and result.contains(entry(disagreement_line(case.choices, found)))
+            and result.contains(list_item(disagreement_line(case.choices, found)))
         }
       }
     }
   }
 
-  // Each case has one row, from its own setup and the same seeds as the rest. This repeats the body
-  // on purpose. The claim above only covers disagreements, so without this one, an edit could drop
-  // a case that has none, or add runs that weren't asked for.
+  // Each case has one summary, from its own setup and the same seeds as the rest. This repeats the
+  // body on purpose. The claim above only covers disagreements, so without this one, an edit could
+  // drop a case that has none, or add runs that weren't asked for.
   claim result == study_report.describe(first_seed, run_count, cases.map(case => {
-    Row {
+    CaseSummary {
       choices: case.choices,
       can_be_misled: case.setup.can_be_misled(),
       summary: study.run(case.setup, first_seed, run_count),
     }
   }))
 
-  rows = cases.map(case => {
-    Row {
+  summaries = cases.map(case => {
+    CaseSummary {
       choices: case.choices,
       can_be_misled: case.setup.can_be_misled(),
       summary: study.run(case.setup, first_seed, run_count),
     }
   })
 
-  study_report.describe(first_seed, run_count, rows)
+  study_report.describe(first_seed, run_count, summaries)
 }
 
 fn main() -> u8 {

@@ -69,7 +69,8 @@ pub fn logged_run(setup: Setup, seed: Int) -> (Outcome, List<LoggedPoll>) {
   for asker in 0..nodes.size { model.poll(asker) }
   var restart_due = setup.restart_time
   while model.nodes.any(node => node.decision is none) {
-    next = model.pending.find_min_by(entry => entry.0) else panic("an open poll has a timer")
+    next =
+      model.pending.find_min_by(scheduled => scheduled.0) else panic("an open poll has a timer")
     if restart_due is some(time) and time <= min(model.pending[next].0, setup.time_limit) {
       restart_due = none
       model.now = time

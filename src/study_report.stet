@@ -4,30 +4,30 @@ import ./study { Disagreement, Summary }
 import ./sweep { Choice }
 import ./wording { id_ranges, proposal_name, right_aligned, time_quantiles }
 
-pub data Row { choices: List<Choice>, can_be_misled: Bool, summary: Summary }
+pub data CaseSummary { choices: List<Choice>, can_be_misled: Bool, summary: Summary }
 
-// Every row has choices for the same options.
-pub fn describe(first_seed: Int, run_count: Int, rows: [Row]) -> Text {
-  require rows.size > 0
+// Every case has choices for the same options.
+pub fn describe(first_seed: Int, run_count: Int, cases: [CaseSummary]) -> Text {
+  require cases.size > 0
   claim result.starts_with("{run_count.with_noun("run", "runs")}")
 
   // Every disagreement of every case is printed, however many there are.
-  claim every row in rows {
-    every found in row.summary.disagreements {
-      result.contains(entry(disagreement_line(row.choices, found)))
+  claim every case in cases {
+    every found in case.summary.disagreements {
+      result.contains(list_item(disagreement_line(case.choices, found)))
     }
   }
 
   // The lists end the report, and hold nothing else.
-  claim result.ends_with(expected_findings(rows))
+  claim result.ends_with(expected_findings(cases))
 
-  each_case = if rows.size > 1 { " of each case" } else { "" }
+  each_case = if cases.size > 1 { " of each case" } else { "" }
   heading = "{run_count.with_noun("run", "runs")}{each_case}, from seed {first_seed}.\n"
-  "{heading}\n{summary_table(rows)}\n{findings(rows)}"
+  "{heading}\n{summary_table(cases)}\n{findings(cases)}"
 }
 
 // One case that can be misled is enough for the column and the list, even if no run was.
-fn shows_misled(rows: [Row]) -> Bool { rows.any(row => row.can_be_misled) }
+fn shows_misled(cases: [CaseSummary]) -> Bool { cases.any(case => case.can_be_misled) }
 
 // The columns that follow the varied options, from left to right.
 table Column | heading: Text {
@@ -42,10 +42,10 @@ table Column | heading: Text {
   last       | "last"
 }
 
-fn summary_table(rows: [Row]) -> Text {
-  columns = Column.all.filter(column => column is not :misled or shows_misled(rows))
-  header = rows[0].choices.map(choice => choice.name) + columns.map(column => column.heading)
-  body = rows.map(row => row.choices.map(choice => choice.value) + cells(row.summary, columns))
+fn summary_table(cases: [CaseSummary]) -> Text {
+  columns = Column.all.filter(column => column is not :misled or shows_misled(cases))
+  header = cases[0].choices.map(choice => choice.name) + columns.map(column => column.heading)
+  body = cases.map(case => case.choices.map(choice => choice.value) + cells(case.summary, columns))
   right_aligned(header, body)
 }
 
@@ -73,15 +73,15 @@ fn percentage(part: Int, whole: Int) -> Text {
 }
 
 // The spec of `findings`.
-spec fn expected_findings(rows: [Row]) -> [u8] {
-  disagreements = rows.flat_map(row => {
-    row.summary.disagreements.map(found => disagreement_line(row.choices, found))
+spec fn expected_findings(cases: [CaseSummary]) -> [u8] {
+  disagreements = cases.flat_map(case => {
+    case.summary.disagreements.map(found => disagreement_line(case.choices, found))
   })
 
-  stalls = rows.filter_map(row => seeds_line(row.choices, row.summary.stalled_seeds))
-  misled = rows.filter_map(row => seeds_line(row.choices, row.summary.misled_seeds))
+  stalls = cases.filter_map(case => seeds_line(case.choices, case.summary.stalled_seeds))
+  misled = cases.filter_map(case => seeds_line(case.choices, case.summary.misled_seeds))
   first_two = listing("Disagreements", disagreements) + "\n" + listing("Stalls", stalls)
-  if any row in rows { row.can_be_misled } {
+  if any case in cases { case.can_be_misled } {
     first_two + "\n" + listing("Misled", misled)
   } else {
     first_two
@@ -89,20 +89,20 @@ spec fn expected_findings(rows: [Row]) -> [u8] {
 }
 
 // The lists of the runs that went wrong, with a blank line between each and the next.
-fn findings(rows: [Row]) -> Text {
-  claim result == expected_findings(rows)
-  claim every row in rows {
-    every found in row.summary.disagreements {
-      result.contains(entry(disagreement_line(row.choices, found)))
+fn findings(cases: [CaseSummary]) -> Text {
+  claim result == expected_findings(cases)
+  claim every case in cases {
+    every found in case.summary.disagreements {
+      result.contains(list_item(disagreement_line(case.choices, found)))
     }
   }
 
   var lists: List<Text> = [
-    section("Disagreements", rows.flat_map(disagreement_lines)),
-    section("Stalls", seeds_lines(rows, summary => summary.stalled_seeds)),
+    section("Disagreements", cases.flat_map(disagreement_lines)),
+    section("Stalls", seeds_lines(cases, summary => summary.stalled_seeds)),
   ]
-  if shows_misled(rows) {
-    lists.push(section("Misled", seeds_lines(rows, summary => summary.misled_seeds)))
+  if shows_misled(cases) {
+    lists.push(section("Misled", seeds_lines(cases, summary => summary.misled_seeds)))
   }
 
   lists.join("\n")
@@ -117,8 +117,8 @@ fn options_for(choices: [Choice]) -> Text {
   choices.map(choice => "--{choice.name} {shlex.quote(choice.value)} ").join("")
 }
 
-fn disagreement_lines(row: Row) -> List<Text> {
-  row.summary.disagreements.map(found => disagreement_line(row.choices, found))
+fn disagreement_lines(case: CaseSummary) -> List<Text> {
+  case.summary.disagreements.map(found => disagreement_line(case.choices, found))
 }
 
 pub fn disagreement_line(choices: [Choice], found: Disagreement) -> Text {
@@ -142,8 +142,8 @@ fn labeled(label: Str, parts: [Text]) -> Text {
 }
 
 // A line for each case in which `seeds_of` finds any seeds.
-fn seeds_lines(rows: [Row], seeds_of: fn(Summary) -> [Int]) -> List<Text> {
-  rows.filter_map(row => seeds_line(row.choices, seeds_of(row.summary)))
+fn seeds_lines(cases: [CaseSummary], seeds_of: fn(Summary) -> [Int]) -> List<Text> {
+  cases.filter_map(case => seeds_line(case.choices, seeds_of(case.summary)))
 }
 
 fn seeds_line(choices: [Choice], seeds: [Int]) -> Text? {
@@ -155,19 +155,19 @@ fn seeds_line(choices: [Choice], seeds: [Int]) -> Text? {
   if seeds.is_empty() { none } else { "{options_for(choices)}--seed {id_ranges(seeds)}" }
 }
 
-pub spec fn entry(line: [u8]) -> [u8] { "  " + line + "\n" }
+pub spec fn list_item(line: [u8]) -> [u8] { "  " + line + "\n" }
 
 spec fn listing(title: [u8], lines: [Text]) -> [u8] {
   if lines.size == 0 {
     title + ": none\n"
   } else {
-    title + ":\n" + lines.flat_map(line => entry(line))
+    title + ":\n" + lines.flat_map(line => list_item(line))
   }
 }
 
 fn section(title: Str, lines: [Text]) -> Text {
   claim result == listing(title, lines)
-  claim every line in lines { result.contains(entry(line)) }
+  claim every line in lines { result.contains(list_item(line)) }
 
   if lines.is_empty() { return "{title}: none\n" }
   "{title}:\n" + lines.map(line => "  {line}\n").join("")

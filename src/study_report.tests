@@ -1,8 +1,13 @@
 import ./study { summary_of }
 
 test "the report lists each disagreement and stall by its seed" {
-  row = Row { choices: [], can_be_misled: false, summary: summary_of(["111", "1-1", "202", "1-0"]) }
-  expect describe(1, 4, [row]) == """
+  case = CaseSummary {
+    choices: [],
+    can_be_misled: false,
+    summary: summary_of(["111", "1-1", "202", "1-0"]),
+  }
+
+  expect describe(1, 4, [case]) == """
     4 runs, from seed 1.
 
     agreed  stalled  disagreed  undecided  mistaken  median     90%    last
@@ -19,15 +24,15 @@ test "the report lists each disagreement and stall by its seed" {
 }
 
 test "each case has a row, and its findings say which case they're from" {
-  rows = [("0", "01"), ("90", "--"), ("5", "21")].map(((value, nodes)) => {
-    Row {
+  cases = [("0", "01"), ("90", "--"), ("5", "21")].map(((value, nodes)) => {
+    CaseSummary {
       choices: [Choice { name: "loss", value }],
       can_be_misled: false,
       summary: summary_of([nodes]),
     }
   })
 
-  expect describe(1, 1, rows) == """
+  expect describe(1, 1, cases) == """
     1 run of each case, from seed 1.
 
     loss  agreed  stalled  disagreed  undecided  mistaken  median     90%    last
@@ -64,8 +69,8 @@ test percentage {
 
 test "a long list of findings is printed in full, for each case" {
   runs = List.filled_by(600, index => ["01", "1-", "11"][index % 3])
-  rows = ["0", "5"].map(value => {
-    Row {
+  cases = ["0", "5"].map(value => {
+    CaseSummary {
       choices: [Choice { name: "loss", value }],
       can_be_misled: false,
       summary: summary_of(runs),
@@ -82,7 +87,7 @@ test "a long list of findings is printed in full, for each case" {
     stalls.add("  --loss {loss} --seed {seeds}\n")
   }
 
-  expect describe(1, 600, rows) == """
+  expect describe(1, 600, cases) == """
     600 runs of each case, from seed 1.
 
     loss  agreed  stalled  disagreed  undecided  mistaken  median     90%    last
