@@ -2,19 +2,20 @@
 //
 // The default step and nodes depend on how the run ends. So it's run once for its outcome, and then
 // again to take notes, which needs far less memory than keeping every poll until the end.
-import ./belief { Belief, PollResult }
+import ./belief { Belief }
 import ./outcome { Fate, Outcome }
-import ./poll { Ending, NodeId, Poll, Proposal }
+import ./poll { Ending, NodeId, Poll, PollResult, Proposal }
 import ./setup { Setup }
 import ./simulation { Participant, Simulation }
 import ./timeline { Timeline, default_step }
 
-pub data PollEnd { time: Duration, ending: Ending }
+// When a poll ended, and how.
+pub data TimedEnding { time: Duration, ending: Ending }
 
 // One of a node's polls, and what the node believed after it. The lists go by proposal.
 pub data Entry {
   number: Int,
-  end: PollEnd?,  // This is none if the poll is open.
+  end: TimedEnding?,  // This is none if the poll is open.
   votes: List<Int>,
   missing: Int,
   from_liars: Int,
@@ -23,7 +24,7 @@ pub data Entry {
   confidence: List<Int>,
 }
 
-fn Entry.new(setup: Setup, poll: Poll, end: PollEnd?, belief: Belief) -> Entry {
+fn Entry.new(setup: Setup, poll: Poll, end: TimedEnding?, belief: Belief) -> Entry {
   claim result.number == poll.number and result.end == end
   claim result.votes.size == setup.shares.size
     and every proposal, votes in result.votes { votes == poll.backers(proposal) }
@@ -41,10 +42,7 @@ fn Entry.new(setup: Setup, poll: Poll, end: PollEnd?, belief: Belief) -> Entry {
 }
 
 spec fn Entry.shows(self, poll: PollResult) -> Bool {
-  @end is some(end) and match poll {
-    :won(winner) => end.ending is :won(shown) and shown == winner
-    :failed => end.ending is not :won(_)
-  }
+  @end is some(end) and end.ending.matches(poll)
 }
 
 // There's an entry for each poll that the node has finished, with its result, and no other.
@@ -144,13 +142,14 @@ fn replay(setup: Setup, seed: Int, step: Duration, end: Duration, nodes: Set<Nod
     match run.step() {
       :poll_ended(asker, poll) => {
         belief = run.honest[asker].node.belief
-        ended = PollEnd { time: run.network.now, ending: poll.ending(setup.rules.quorum) }
-        prove belief.history.last() is some(latest) and match latest {
-          :won(winner) => poll.backers(winner) >= setup.rules.quorum
-            and ended.ending is :won(shown)
-            and shown == winner
-          :failed => ended.ending is not :won(_)
-        }
+        ended = TimedEnding { time: run.network.now, ending: poll.ending(setup.rules.quorum) }
+
+        // The node recorded its PollResult as the answers came, and the Ending is worked out afresh
+        // from the votes. They match, since only the winner has a quorum. That's what lets the new
+        // entry stand for the node's own poll, as is_up_to_date needs.
+        prove belief.history.last() is some(latest)
+          and (if latest is :won(winner) { poll.backers(winner) >= setup.rules.quorum })
+          and ended.ending.matches(latest)
 
         timeline.add_poll(ended.time, ended.ending, run.support, belief.decision)
         if edit followed.get(asker) is some(entries) {

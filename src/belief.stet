@@ -1,8 +1,6 @@
 // What a node believes, and how the result of each poll changes that.
 import ./count { Count }
-import ./poll { Proposal }
-
-pub type PollResult = won(Proposal) | failed
+import ./poll { PollResult, Proposal }
 
 pub type Belief {
   pub readonly streak_to_decide: Count,
@@ -15,6 +13,9 @@ pub type Belief {
 
   // The number of polls that each proposal has won since any restart, in a row or not.
   wins: Map<Proposal, Int> = Map(),
+
+  // The result of every poll that has ended, oldest first, even from before a restart. Only claims
+  // read this and the next, so neither takes any memory.
   pub readonly history: ProofOnly<List<PollResult>> = proof_only([]),
 
   // The part of `history` since the node restarted, or all of it if it hasn't.

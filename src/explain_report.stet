@@ -35,13 +35,13 @@ fn over_time(account: Account, names: [Text]) -> Text {
 }
 
 fn heading(id: NodeId, fate: Fate) -> Text {
-  ending = if fate.decision is some(decision) {
+  fate_text = if fate.decision is some(decision) {
     "decided {proposal_name(decision.proposal)} at {time_text(decision.time)}"
   } else {
     "is undecided"
   }
 
-  "Node {id} started with {proposal_name(fate.started_with)}, and {ending}.\n"
+  "Node {id} started with {proposal_name(fate.started_with)}, and {fate_text}.\n"
 }
 
 fn poll_table(entries: [Entry], names: [Text]) -> Text {

@@ -96,13 +96,13 @@ fn plain_lines(setup: Setup, seed: Int, step: Duration?, nodes: Set<NodeId>?) ->
     is_first = fates[..id].all(earlier => earlier.decision?.proposal != fate.decision?.proposal)
     if not (nodes?.has(id) else is_first) { continue }
 
-    ending: Text = match fate.decision {
+    fate_text: Text = match fate.decision {
       some(made) => "decided {proposal_name(made.proposal)} at {time_text(made.time)}"
       none => "is undecided"
     }
 
     lines.push("")
-    lines.push("Node {id} started with {proposal_name(fate.started_with)}, and {ending}.")
+    lines.push("Node {id} started with {proposal_name(fate.started_with)}, and {fate_text}.")
     lines.push("poll ended A B C missing from liars result streak prefers confidence")
     for at, poll in log.filter(poll => poll.asker == id) {
       lines.push(poll_line(setup, at + 1, poll))

@@ -1,6 +1,6 @@
 // The rules that an honest node follows. It has no clock or network: its caller picks its peers,
 // carries its messages and tells it when a poll has run out of time.
-import ./belief { Belief, PollResult }
+import ./belief { Belief }
 import ./count { Count }
 import ./poll { Answer, NodeId, Poll, Proposal, Receipt }
 

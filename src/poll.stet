@@ -13,8 +13,19 @@ pub type Receipt =
   | repeated  // Its peer has already been counted in this poll.
   | unasked   // Its peer isn't in this poll's sample.
 
-// How a poll ended. One that failed is short if its missing answers could have won it.
+// All that a node takes from a poll that has ended.
+pub type PollResult = won(Proposal) | failed
+
+// A PollResult as an explanation shows it, which also says why a poll failed. It's short if its
+// missing answers could have won it, and otherwise split.
 pub type Ending = won(Proposal) | split | short
+
+pub spec fn Ending.matches(self, poll: PollResult) -> Bool {
+  match poll {
+    :won(winner) => self is :won(shown) and shown == winner
+    :failed => self is not :won(_)
+  }
+}
 
 pub type Poll {
   pub readonly number: Int,
@@ -47,7 +58,8 @@ pub fn Poll.has_every_answer(self) -> Bool { @answers.size == @asked.size }
 
 pub fn Poll.missing_count(self) -> Int { @asked.size - @answers.size }
 
-// Only a poll that timed out can fail with answers missing, so no other is short.
+// Works out how this poll ended from its votes. Only a poll that timed out, or that a restart cut
+// off, can fail with answers missing, so no other is short.
 pub fn Poll.ending(self, quorum: Size) -> Ending {
   require quorum > 0
   claim if result is :won(winner) {
