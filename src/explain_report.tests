@@ -1,11 +1,10 @@
-// Compares whole explanations with a plain version, written from the ticket that asked for them. It
-// works out each row afresh from the model's log of every poll, and leaves out the alignment.
+// Compares whole explanations with a plain version of the rules under "Explain a run" in README.md.
+// It works out each row afresh from the model's log of every poll, and leaves out the alignment.
 import random
 import ./liars { Tactic }
 import ./model { LoggedPoll, logged_run }
-import ./network { Conditions }
-import ./node { Rules }
-import ./simulation { restarting_setup, rough_setup }
+import ./setup { Scale, restarting_setup, rough_setup, scaled_up, tied_setup }
+import ./simulation
 
 fn votes_in(poll: LoggedPoll, setup: Setup) -> List<Int> {
   List.filled_by(setup.shares.size, proposal => poll.votes.count(vote => vote.1 == proposal))
@@ -139,12 +138,8 @@ test "an explanation matches the plain one, whatever is followed and whatever th
   expect_plain(setup, seed, each(17ms, 100ms, 1m), some_nodes(setup, seed))
 }
 
-// With so few different delays, polls often end together, or just at a row or the time limit.
 test "an explanation breaks ties as the plain one does" (seed: u32, tactic: Tactic) {
-  var setup = rough_setup(seed, tactic)
-  setup.conditions = Conditions { ..setup.conditions, min_delay: 1us, max_delay: 3us }
-  setup.poll_timeout = 5us
-  setup.time_limit = 30us
+  setup = tied_setup(seed, tactic)
   expect_plain(setup, seed, each(1us, 5us, 7us), some_nodes(setup, seed))
 }
 
@@ -154,14 +149,6 @@ test "an explanation of a restart matches the plain one" (seed: u32, tactic: Tac
 }
 
 test "a large run and a long run are explained as the plain version explains them" {
-  (node_count, streak_to_decide, time_limit) = each((300, 2, 1s), (8, 150, 1m))
-  setup = Setup {
-    ..rough_setup(1, each(Tactic.stuff, Tactic.balance)),
-    node_count,
-    liar_count: node_count / 8,
-    rules: Rules { sample_size: 5, quorum: 3, streak_to_decide },
-    time_limit,
-  }
-
+  setup = scaled_up(rough_setup(1, each(Tactic.stuff, Tactic.balance)), each(Scale.all))
   expect_plain(setup, 3, none, some_nodes(setup, 3))
 }

@@ -1,8 +1,10 @@
 import ./wording { id_ranges }
 
-fn ids_in(text: Str) -> List<NodeId>? { (try (try NodeList.read(text)).ids(256)).keys().sorted() }
+fn ids_to_follow(text: Str) -> List<NodeId>? {
+  (try (try NodeList.read(text)).ids(256)).keys().sorted()
+}
 
-test ids_in {
+test ids_to_follow {
   "7"                      => [7]
   "0-2, 7"                 => [0, 1, 2, 7]
   "0-2,7"                  => [0, 1, 2, 7]
@@ -23,5 +25,5 @@ test "an empty or malformed list is refused" {
 test "whatever a verdict prints can be read back" (first: u8, rest: List<u8>) {
   ids = Set.of(([first] + rest).map(id => NodeId(id))).keys().sorted()
   printed = id_ranges(ids)
-  expect ids_in(printed) == ids and ids_in(printed.replace(" ", "")) == ids
+  expect ids_to_follow(printed) == ids and ids_to_follow(printed.replace(" ", "")) == ids
 }

@@ -2,7 +2,9 @@ import ./model { plain_run }
 import ./liars { Tactic }
 import ./network { Conditions, Traffic, Wait }
 import ./node { Rules }
-import ./setup { RestartTime, calm_setup }
+import ./setup {
+  RestartTime, Scale, calm_setup, restarting_setup, rough_setup, scaled_up, tied_setup,
+}
 
 test "nodes that already agree decide after one streak of round trips" {
   outcome = run(calm_setup(), 1)
@@ -107,30 +109,6 @@ test "each stuffer sends a quorum of copies, and one for the poll before" {
   expect run(setup, 1).traffic.sent == 4 + 4 * (quorum + 1)
 }
 
-pub fn rough_setup(seed: u32, tactic: Tactic) -> Setup {
-  var rng = random.new(seed)
-  sample_size = rng.between(1, 6)
-  Setup {
-    node_count: 12,
-    liar_count: rng.below(6),
-    tactic,
-    shares: [1, 1, u32(rng.below(2))],
-    rules: Rules {
-      sample_size,
-      quorum: rng.between(sample_size / 2 + 1, sample_size),
-      streak_to_decide: rng.between(1, 4),
-    },
-    conditions: Conditions {
-      loss: 20.0 * rng.float(),
-      duplication: 20.0,
-      min_delay: 1ms,
-      max_delay: 60ms,
-    },
-    poll_timeout: 100ms,
-    time_limit: 1s,
-  }
-}
-
 test "the outcome has each decision as it was made, and the same again for the same seed" (
   seed: u32,
   tactic: Tactic,
@@ -184,29 +162,21 @@ test "a run has the same outcome as the plain model" (seed: u32) {
   expect run(setup, seed) == plain_run(setup, seed)
 }
 
-// With so few different delays, answers, timeouts and the time limit often fall together.
 test "a run breaks ties as the plain model does" (seed: u32) {
-  var setup = rough_setup(seed, each(Tactic.all))
-  setup.conditions = Conditions { ..setup.conditions, min_delay: 1us, max_delay: 3us }
-  setup.poll_timeout = 5us
-  setup.time_limit = 30us
+  setup = tied_setup(seed, each(Tactic.all))
   expect run(setup, seed) == plain_run(setup, seed)
 }
 
-// Generated runs are small and short. The first of these has many nodes, and the second many polls.
 test "a large run and a long run have the same outcomes as the plain model" {
-  (node_count, streak_to_decide) = each((300, 2), (8, 150))
-  setup = Setup {
-    node_count,
-    liar_count: node_count / 8,
+  base = Setup {
+    ..calm_setup(),
     tactic: each(Tactic.all),
     shares: [2, 3, 1],
-    rules: Rules { sample_size: 5, quorum: 3, streak_to_decide },
     conditions: Conditions { loss: 2.0, duplication: 5.0, min_delay: 10ms, max_delay: 100ms },
     poll_timeout: 250ms,
-    time_limit: if node_count > 8 { 1s } else { 1m },
   }
 
+  setup = scaled_up(base, each(Scale.all))
   expect run(setup, 3) == plain_run(setup, 3)
 }
 
@@ -223,19 +193,6 @@ test restarted_fate {
   100001us, 2s => (5, 100ms)
   50ms, 50ms   => (4, none)  // One at the time limit happens.
   51ms, 50ms   => (3, none)
-}
-
-// The run may have ended by the restart. With `has_ties`, much else is due at the same time.
-pub fn restarting_setup(seed: u32, tactic: Tactic, has_ties: Bool) -> Setup {
-  var setup = rough_setup(seed, tactic), rng = random.stream(seed, 3)
-  if has_ties {
-    setup.conditions = Conditions { ..setup.conditions, min_delay: 1us, max_delay: 3us }
-    setup.poll_timeout = 5us
-    setup.time_limit = 30us
-  }
-
-  setup.restart_time = rng.between(1, setup.time_limit.micros() + 1) * 1us
-  setup
 }
 
 test "a run with a restart has the same outcome as the plain model" (seed: u32) {

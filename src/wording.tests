@@ -12,7 +12,7 @@ test "ranges name every id, and no other" {
   expect id_ranges([0, 1, 2, 4, 6, 7]) == "0-2, 4, 6-7"
 }
 
-fn ids_in(ranges: Str) -> List<Int> {
+fn expand_ranges(ranges: Str) -> List<Int> {
   var ids = List<Int>()
   for range in ranges.replace(",", "").words() {
     (first, last) = range.cut('-')
@@ -26,12 +26,12 @@ fn ids_in(ranges: Str) -> List<Int> {
 
 test "ranges read back as the same ids, even if those are unsorted or repeated" (ids: List<u8>) {
   wide = ids.map(id => Int(id))
-  expect ids_in(id_ranges(wide)) == wide
+  expect expand_ranges(id_ranges(wide)) == wide
 }
 
 test "thousands of ranges are all listed" {
   ids = List.filled_by(10_000, id => id).filter(id => id % 5 != 1 and id % 7 != 3)
-  expect ids_in(id_ranges(ids)) == ids
+  expect expand_ranges(id_ranges(ids)) == ids
 }
 
 test "quantiles come from the sorted times" {
