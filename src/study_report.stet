@@ -97,15 +97,14 @@ fn findings(cases: [CaseSummary]) -> Text {
     }
   }
 
-  var lists: List<Text> = [
-    section("Disagreements", cases.flat_map(disagreement_lines)),
-    section("Stalls", seeds_lines(cases, summary => summary.stalled_seeds)),
-  ]
+  // The first list can have millions of lines, so the others are added to it in place.
+  var text = section("Disagreements", cases.flat_map(disagreement_lines))
+  text.add("\n" + section("Stalls", seeds_lines(cases, summary => summary.stalled_seeds)))
   if shows_misled(cases) {
-    lists.push(section("Misled", seeds_lines(cases, summary => summary.misled_seeds)))
+    text.add("\n" + section("Misled", seeds_lines(cases, summary => summary.misled_seeds)))
   }
 
-  lists.join("\n")
+  text
 }
 
 // Each finding begins with the options that the run command needs, to repeat it in detail.
@@ -128,17 +127,20 @@ pub fn disagreement_line(choices: [Choice], found: Disagreement) -> Text {
   }
 
   camps = found.camp_sizes.map(((proposal, size)) => "{size} decided {proposal_name(proposal)}")
-  labeled("{options_for(choices)}--seed {found.seed}", camps)
+  camps_line(options_for(choices), found.seed, camps)
 }
 
-// As in "label: one, two".
-fn labeled(label: Str, parts: [Text]) -> Text {
-  claim result.starts_with(label + ":")
+fn camps_line(options: Str, seed: Int, camps: [Text]) -> Text {
+  claim result.starts_with("{options}--seed {seed}:")
 
   // With the space, a claim on "2 decided A" can't be met by "12 decided A".
-  claim every part in parts { result.contains(" " + part) }
+  claim every camp in camps { result.contains(" " + camp) }
 
-  "{label}: {parts.join(", ")}"
+  listed = camps.join(", ")
+  prove every camp in camps { (" " + listed).contains(" " + camp) }
+  line: Text = "{options}--seed {seed}: {listed}"
+  prove line.ends_with(" " + listed)
+  line
 }
 
 // A line for each case in which `seeds_of` finds any seeds.
