@@ -27,15 +27,9 @@ These are the rules that neither SPEC.md nor README.md gives.
   undecided node always has an open poll, even if that only started at the time limit.
 - A poll ends as soon as a proposal has a quorum. One that can no longer be won still waits for its last
   answer or its timeout. An answer is "too late" once its poll has ended, or exactly at the timeout.
-- The quorum has to be more than half of the sample, so two proposals can never win the same poll.
-- A node's confidence in a proposal is the number of polls that it has won since the node started or
-  restarted. A poll changes a node's preference only for a proposal in which it has strictly more
-  confidence.
 - A poll that another proposal wins starts a new streak, of one. A node decides its streak's proposal, even
   if it has more confidence in another.
-- A node that has decided stops polling, and goes on answering with its decision.
-- A run has stalled if an honest node is still undecided at the time limit. It might have decided later. A
-  decision exactly at the time limit counts.
+- A decision exactly at the time limit counts.
 
 ### Nodes and the network
 - Nodes are numbered from 0: first those that start with A, then B and so on, and the liars last.
@@ -47,13 +41,12 @@ These are the rules that neither SPEC.md nor README.md gives.
 - Delays are uniform between the shortest and the longest.
 
 ### Options
-- A report exits with 0, even if it finds stalls or disagreements. Bad options exit with 2.
 - Delays, timeouts and the time limit have to be longer than zero. In any option, a time above 2^60us, which
   is about 36,000 years, is malformed. `--restart` has no other upper limit.
 - A number that doesn't fit in 64 bits is refused as out of range, without naming a limit. In
   `--follow`, it makes the list malformed.
-- Every case of a study uses the same seeds. `--vary` overrides the plain option of the same name,
-  which still has to be in its own range. Two `--restart`s are refused even if it would override them.
+- Every case of a study uses the same seeds.
+- An option that `--vary` overrides still has to be in its own range, and two `--restart`s are still refused.
 - A run's work has no limit. Only its round times overlap has one, which is checked after everything else.
 - The limits on `--every` and `--follow` are on what's typed. The default step may be below a
   ten-thousandth of the time limit, and the default may follow more than 1,000 nodes.
