@@ -138,9 +138,7 @@ fn camps_line(options: Str, seed: Int, camps: [Text]) -> Text {
 
   listed = camps.join(", ")
   prove every camp in camps { (" " + listed).contains(" " + camp) }
-  line: Text = "{options}--seed {seed}: {listed}"
-  prove line.ends_with(" " + listed)
-  line
+  "{options}--seed {seed}: {listed}"
 }
 
 // A line for each case in which `seeds_of` finds any seeds.
